@@ -1,0 +1,3 @@
+# The Coin That Comes Back
+
+A shopping game of exact change, for the terminal. SPEC.md describes it.
