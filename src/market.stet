@@ -1,0 +1,56 @@
+// The wares, and what's on the stalls.
+import random { Rng }
+import ./traders { Trader }
+
+// A player buys a ware by its name.
+pub table Ware | seller: Trader | points: Int {
+  twine        | :pip           | 2
+  candles      | :pip           | 3
+  boots        | :pip           | 4
+  lantern      | :pip           | 5
+  eggs         | :mab           | 2
+  figs         | :mab           | 3
+  honey        | :mab           | 4
+  saffron      | :mab           | 5
+  nails        | :osric         | 2
+  ink          | :osric         | 3
+  kettle       | :osric         | 4
+  astrolabe    | :osric         | 5
+  ribbon       | :wren          | 2
+  dice         | :wren          | 3
+  mask         | :wren          | 4
+  violin       | :wren          | 5
+}
+
+const ware_count = 16
+
+// A ware has no price once it's sold out.
+pub type Market { prices: [Size?; ware_count] }
+
+pub fn Market.of(lots: [(Ware, Size)]) -> Market {
+  var market = Market { prices: [none; ware_count] }
+  for (ware, price) in lots { market.prices[Int(ware)] = price }
+  market
+}
+
+// Returns full stalls. Better wares tend to cost more, but there are bargains.
+pub fn Market.deliver(edit rng: Rng) -> Market {
+  var market = Market.of([])
+  for ware in Ware.all { market.prices[Int(ware)] = 2 * ware.points + rng.below(7) }
+  market
+}
+
+pub fn Market.price(self, ware: Ware) -> Size? { @prices[Int(ware)] }
+
+// Returns the wares that are left on a trader's stall, with their prices.
+pub fn Market.stall(self, seller: Trader) -> List<(Ware, Size)> {
+  Ware.all.filter(ware => ware.seller == seller).filter_map(ware => (ware, try @price(ware)))
+}
+
+pub fn Market.sell_out(edit self, sold: Ware) {
+  claim every ware: Ware {
+    @price(ware) == if ware == sold { none } else { (old self).price(ware) }
+  }
+
+  @prices[Int(sold)] = none
+}

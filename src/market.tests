@@ -1,0 +1,12 @@
+test "a delivery gives every stall wares of 2, 3, 4 and 5 points" (seed: u32, seller: Trader) {
+  var rng = random.new(seed)
+  stall = Market.deliver(edit rng).stall(seller)
+  expect stall.map(((ware, _)) => ware.points) == [2, 3, 4, 5]
+  expect stall.all(((_, price)) => 4 <= price <= 16)
+}
+
+test "a ware that's sold leaves its stall" {
+  var market = Market.of([(:eggs, 4), (:figs, 7), (:ink, 8)])
+  market.sell_out(:eggs)
+  expect market.stall(:mab) == [(Ware.figs, 7)]
+}
