@@ -1,0 +1,165 @@
+// The rules of the fair: whose turn it is, what a purchase scores, and what happens at night.
+// Everything here is public knowledge, and nothing is left to chance.
+import ./coins { Coins }
+import ./ledger { Ledger, Tender }
+import ./market { Market, Ware }
+import ./traders { Trader, trader_count }
+
+// With these, each trader has the last turn before one of the coin's returns.
+pub const last_day = 12
+pub const nights_per_return = 3
+
+// The points that the coin takes from its holder each night, and from the owner that it returns to.
+pub const toll = 2
+pub const bite = 4
+
+pub type Day = Int where 1 <= it <= last_day
+type Turns = Int where 0 <= it <= trader_count
+
+pub type Fair {
+  pub readonly ledger: Ledger,
+  pub readonly market: Market,
+  pub readonly day: Day = 1,
+  pub readonly turns_taken: Turns = 0,  // today
+  pub readonly is_over: Bool = false,
+  tallies: [Tally; trader_count] = [Tally {}; trader_count],
+}
+  claim if @is_over { @day == last_day and @turns_taken == trader_count }
+
+// A trader's points, won by wares and lost to the coin.
+pub data Tally { won: Size = 0, lost: Size = 0 }
+
+pub data Offer { ware: Ware, payment: Coins }
+pub type SoldOut { pub ware: Ware }
+
+// Who paid the toll, and who was bitten, if the coin returned.
+pub data Night { day: Day, holder: Trader, home: Trader? }
+
+pub fn Fair.new(take ledger: Ledger, market: Market) -> Fair { Fair { ledger, market } }
+
+pub fn Fair.tally(self, trader: Trader) -> Tally { @tallies[Int(trader)] }
+
+pub fn Fair.score(self, trader: Trader) -> Int { @tally(trader).won - @tally(trader).lost }
+
+// Returns today's order of play. Each day opens one seat further round the square.
+pub fn Fair.order(self) -> List<Trader> { List.filled_by(trader_count, turn => seat(@day, turn)) }
+
+fn seat(day: Day, turn: Size) -> Trader { Trader.all[(day - 1 + turn) % trader_count] }
+
+pub fn Fair.is_dusk(self) -> Bool { @turns_taken == trader_count }
+
+// Returns the trader whose turn it is.
+pub fn Fair.buyer(self) -> Trader {
+  require not @is_dusk()
+
+  seat(@day, @turns_taken)
+}
+
+// Returns the number of the night on which the coin next returns. Night n follows day n.
+pub fn Fair.return_night(self) -> Int { @day.round_up(nights_per_return) }
+
+pub fn Fair.tender(self, offer: Offer) -> Tender {
+  require not @is_dusk()
+  claim succeeds == (@market.price(offer.ware) is not none)
+  claim if succeeds {
+    result.buyer == @buyer()
+      and result.seller == offer.ware.seller
+      and @market.price(offer.ware) == result.price
+      and result.payment == offer.payment
+  }
+
+  price = @market.price(offer.ware) else fail SoldOut { ware: offer.ware }
+  Tender { buyer: @buyer(), seller: offer.ware.seller, price, payment: offer.payment }
+}
+
+// Takes the buyer's turn by buying a ware, with the change that its seller chose.
+pub fn Fair.buy(edit self, offer: Offer, change: Coins) {
+  require not @is_dusk()
+  spec before = old self
+  claim if fails { self == before }
+  claim succeeds
+    == (before.market.price(offer.ware) is not none
+      and before.ledger.can_pay(before.tender(offer))
+      and before.ledger.is_right_change(before.tender(offer), change))
+
+  claim if succeeds {
+    before.market.price(offer.ware) == offer.payment.value() - change.value()
+      and @ledger.is_after_trade(before.ledger, before.tender(offer), change)
+      and @market.price(offer.ware) is none
+      and @turns_taken == before.turns_taken + 1
+  }
+
+  claim if succeeds {
+    every trader: Trader {
+      @score(trader)
+        == before.score(trader) + if trader == before.buyer() { offer.ware.points } else { 0 }
+    }
+  }
+
+  tender = @tender(offer)
+  @ledger.trade(tender, change)
+  @market.sell_out(offer.ware)
+  @tallies[Int(tender.buyer)].won += offer.ware.points
+  @turns_taken += 1
+}
+
+pub fn Fair.pass(edit self) {
+  require not @is_dusk()
+  claim self == Fair { ..old self, turns_taken: old @turns_taken + 1 }
+
+  @turns_taken += 1
+}
+
+// Takes the toll, makes the coin jump if it's due to, and then begins the next day or ends the
+// fair.
+pub fn Fair.spend_night(edit self) -> Night {
+  require @is_dusk() and not @is_over
+  spec before = old self
+  claim result.day == before.day and before.ledger.purse(result.holder).has_curse()
+  claim if before.day is 3 | 6 | 9 | 12 {
+    @ledger.is_after_jump(before.ledger) and result.home == @ledger.holder()
+  } else {
+    @ledger == before.ledger and result.home is none
+  }
+
+  claim every trader: Trader {
+    @score(trader)
+      == before.score(trader)
+        - (if result.holder == trader { 2 } else { 0 })
+        - (if result.home == trader { 4 } else { 0 })
+  }
+
+  claim if before.day == 12 { @is_over } else { @day == before.day + 1 and @turns_taken == 0 }
+
+  var night = Night { day: @day, holder: @ledger.holder(), home: none }
+  @tallies[Int(night.holder)].lost += toll
+  if @day == @return_night() {
+    @ledger.send_home()
+    night.home = @ledger.holder()
+    @tallies[Int(@ledger.holder())].lost += bite
+  }
+
+  if @day == last_day {
+    @is_over = true
+  } else {
+    @day += 1
+    @turns_taken = 0
+  }
+
+  night
+}
+
+pub fn Fair.restock(edit self, market: Market) {
+  claim self == Fair { ..old self, market }
+
+  @market = market
+}
+
+// Returns the traders with the highest score. A tie is shared.
+pub fn Fair.leaders(self) -> List<Trader> {
+  claim every trader: Trader {
+    result.has(trader) == every other: Trader { @score(other) <= @score(trader) }
+  }
+
+  Trader.all.filter(trader => Trader.all.all(other => @score(other) <= @score(trader)))
+}

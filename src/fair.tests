@@ -1,0 +1,61 @@
+// It's Pip's turn, and Pip has the cursed coin as well.
+fn sample() -> Fair {
+  purses = [Coins.of([:two, :five]); trader_count]
+  Fair.new(Ledger.new(purses, :pip), Market.of([(:figs, 7), (:ink, 9), (:dice, 9)]))
+}
+
+fn Fair.idle_until_morning(edit self) -> Night {
+  while not @is_dusk() { @pass() }
+  @spend_night()
+}
+
+fn Fair.scores(self) -> List<Int> { Trader.all.map(trader => @score(trader)) }
+
+fn with_curse(ware: Ware) -> Offer { Offer { ware, payment: Coins.of([:cursed]) } }
+
+test "a purchase scores, sells the ware out and ends the turn" {
+  var fair = sample()
+  fair.buy(with_curse(:ink), Coins.empty())
+  expect fair.scores() == [3, 0, 0, 0] and fair.buyer() == :mab
+  expect fair.buy(with_curse(:ink), Coins.empty()) fails SoldOut { ware: :ink }
+}
+
+test "a refusal doesn't use up the turn" {
+  var fair = sample()
+  expect fair.buy(with_curse(:figs), Coins.empty()) fails ledger.Refusal.wrong_change
+  expect fair == sample()
+}
+
+test "the holder pays each night, and the third night bites the owner two back" {
+  var fair = sample()
+  fair.buy(with_curse(:figs), Coins.of([:two]))
+  fair.buy(with_curse(:ink), Coins.empty())
+  fair.buy(with_curse(:dice), Coins.empty())
+  expect fair.idle_until_morning() == Night { day: 1, holder: :wren, home: none }
+  expect fair.idle_until_morning() == Night { day: 2, holder: :wren, home: none }
+  expect fair.idle_until_morning() == Night { day: 3, holder: :wren, home: :mab }
+  expect fair.scores() == [3, -1, 3, -6]
+  expect fair.leaders() == [Trader.pip, Trader.osric]
+}
+
+test "a coin that never moves costs its first owner every toll and every bite" {
+  var fair = sample()
+  while not fair.is_over { _ = fair.idle_until_morning() }
+  expect fair.scores() == [-40, 0, 0, 0]
+}
+
+test "everyone has one turn a day, and the last turn before one return" {
+  var fair = sample(), closers = List<Trader>()
+  while not fair.is_over {
+    order = fair.order()
+    expect Set.of(order).size == 4
+    for trader in order {
+      expect fair.buyer() == trader
+      fair.pass()
+    }
+
+    if fair.spend_night().home is not none { closers.push(order[3]) }
+  }
+
+  expect closers == [Trader.mab, Trader.pip, Trader.wren, Trader.osric]
+}
