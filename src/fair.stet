@@ -1,7 +1,7 @@
 // The rules of the fair: whose turn it is, what a purchase scores, and what happens at night.
 // Everything here is public knowledge, and nothing is left to chance.
 import ./coins { Coins }
-import ./ledger { Ledger, Tender }
+import ./ledger { Ledger, Refusal, Tender }
 import ./market { Market, Ware }
 import ./traders { Trader, trader_count }
 
@@ -30,6 +30,10 @@ pub type Fair {
 pub data Tally { won: Size = 0, lost: Size = 0 }
 
 pub data Offer { ware: Ware, payment: Coins }
+
+// An offer that the seller can't refuse, with each way in which they could make change.
+pub data Deal { offer: Offer, changes: List<Coins> }
+
 pub type SoldOut { pub ware: Ware }
 
 // Who paid the toll, and who was bitten, if the coin returned.
@@ -70,6 +74,27 @@ pub fn Fair.tender(self, offer: Offer) -> Tender {
 
   price = @market.price(offer.ware) else fail SoldOut { ware: offer.ware }
   Tender { buyer: @buyer(), seller: offer.ware.seller, price, payment: offer.payment }
+}
+
+// Works through the buyer's possible payments for a ware, and returns those that would buy it.
+pub fn Fair.deals_for(self, ware: Ware) -> List<Deal> {
+  require not @is_dusk()
+
+  var deals = List<Deal>()
+  price = @market.price(ware) else return deals
+  for payment in @ledger.purse(@buyer()).handfuls() {
+    tender = Tender { buyer: @buyer(), seller: ware.seller, price, payment }
+    changes = @ledger.change_choices(tender) catch Refusal(_) { continue }
+    deals.push(Deal { offer: Offer { ware, payment }, changes })
+  }
+
+  deals
+}
+
+pub fn Fair.deals(self) -> List<Deal> {
+  require not @is_dusk()
+
+  Ware.all.flat_map(ware => @deals_for(ware))
 }
 
 // Takes the buyer's turn by buying a ware, with the change that its seller chose.

@@ -59,3 +59,14 @@ test "everyone has one turn a day, and the last turn before one return" {
 
   expect closers == [Trader.mab, Trader.pip, Trader.wren, Trader.osric]
 }
+
+test "the deals are all the payments that can be changed, and no others" {
+  deals = sample().deals_for(:figs).map(deal => (deal.offer.payment, deal.changes))
+  expect deals == [
+    (Coins.of([:two, :five]), [Coins.empty()]),
+    (Coins.of([:cursed]), [Coins.of([:two])]),
+    (Coins.of([:five, :cursed]), [Coins.of([:two, :five])]),
+  ]
+
+  expect sample().deals_for(:eggs).is_empty()
+}
