@@ -1,7 +1,7 @@
 // The rules of the fair: whose turn it is, what a purchase scores, and what happens at night.
 // Everything here is public knowledge, and nothing is left to chance.
 import ./coins { Coins }
-import ./ledger { Ledger, Refusal, Tender }
+import ./ledger { Ledger, Tender }
 import ./market { Market, Ware }
 import ./traders { Trader, trader_count }
 
@@ -76,25 +76,25 @@ pub fn Fair.tender(self, offer: Offer) -> Tender {
   Tender { buyer: @buyer(), seller: offer.ware.seller, price, payment: offer.payment }
 }
 
-// Works through the buyer's possible payments for a ware, and returns those that would buy it.
-pub fn Fair.deals_for(self, ware: Ware) -> List<Deal> {
-  require not @is_dusk()
-
-  var deals = List<Deal>()
-  price = @market.price(ware) else return deals
-  for payment in @ledger.purse(@buyer()).handfuls() {
-    tender = Tender { buyer: @buyer(), seller: ware.seller, price, payment }
-    changes = @ledger.change_choices(tender) catch Refusal(_) { continue }
-    deals.push(Deal { offer: Offer { ware, payment }, changes })
-  }
-
-  deals
-}
-
+// Works through the buyer's possible payments, and returns those that would buy something. The
+// computer traders call this thousands of times a turn, so it goes through each purse just once.
 pub fn Fair.deals(self) -> List<Deal> {
   require not @is_dusk()
 
-  Ware.all.flat_map(ware => @deals_for(ware))
+  payments = @ledger.purse(@buyer()).handfuls()
+  var deals = List<Deal>()
+  for seller in Trader.all {
+    if seller == @buyer() { continue }
+    changes_by_value = @ledger.purse(seller).handfuls().group_by(change => change.value())
+    for (ware, price) in @market.stall(seller) {
+      for payment in payments {
+        changes = changes_by_value.get(payment.value() - price) else continue
+        deals.push(Deal { offer: Offer { ware, payment }, changes })
+      }
+    }
+  }
+
+  deals
 }
 
 // Takes the buyer's turn by buying a ware, with the change that its seller chose.

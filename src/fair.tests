@@ -61,12 +61,12 @@ test "everyone has one turn a day, and the last turn before one return" {
 }
 
 test "the deals are all the payments that can be changed, and no others" {
-  deals = sample().deals_for(:figs).map(deal => (deal.offer.payment, deal.changes))
-  expect deals == [
+  for_figs = sample().deals().filter(deal => deal.offer.ware == :figs)
+  expect for_figs.map(deal => (deal.offer.payment, deal.changes)) == [
     (Coins.of([:two, :five]), [Coins.empty()]),
     (Coins.of([:cursed]), [Coins.of([:two])]),
     (Coins.of([:five, :cursed]), [Coins.of([:two, :five])]),
   ]
 
-  expect sample().deals_for(:eggs).is_empty()
+  expect sample().deals().all(deal => deal.offer.ware != :eggs)
 }

@@ -1,0 +1,121 @@
+// How a computer trader chooses. It sees only what the player sees, and its choices go through the
+// same rules.
+import ./coins { Coins }
+import ./fair { Deal, Fair, Offer, bite, last_day, toll }
+import ./traders { Trader, trader_count }
+
+// How many turns of the others a trader plays out in their head before they choose.
+pub table Skill | foresight: Size {
+  easy          | 0
+  sharp         | 4
+}
+
+// Prospects are in hundredths of a point.
+const point = 100
+
+// Returns what the buyer does best to offer, or none if they do best to pass.
+pub fn choose_offer(fair: Fair, skill: Skill) -> Offer? {
+  (try best_sale(fair, skill.foresight)).offer
+}
+
+// Returns the change that the seller does best to give.
+pub fn choose_change(fair: Fair, deal: Deal, skill: Skill) -> Coins {
+  settle(fair, deal, skill.foresight).change
+}
+
+// A deal with its change chosen, and what the buyer expects to come of it.
+type Sale { offer: Offer, change: Coins, buyers_lead: Int }
+
+fn best_sale(fair: Fair, foresight: Size) -> Sale? {
+  var passed = fair
+  passed.pass()
+  sales = fair.deals().map(deal => settle(fair, deal, foresight))
+
+  // Between sales that are as good, the plainer payment wins.
+  best = try sales.max_by(sale => (sale.buyers_lead, -sale.offer.payment.size()))
+  if best.buyers_lead < lead(play_on(passed, foresight), fair.buyer()) { return none }
+  best
+}
+
+// Works out which change the seller would give, since they choose it for their own good.
+fn settle(fair: Fair, deal: Deal, foresight: Size) -> Sale {
+  futures = deal.changes.map(change => play_on(after_sale(fair, deal.offer, change), foresight))
+  chosen = futures.find_max_by(future => lead(future, deal.offer.ware.seller))
+    else panic("a deal has some change, if only none")
+
+  Sale {
+    offer: deal.offer,
+    change: deal.changes[chosen],
+    buyers_lead: lead(futures[chosen], fair.buyer()),
+  }
+}
+
+fn after_sale(take fair: Fair, offer: Offer, change: Coins) -> Fair {
+  fair.buy(offer, change) catch _ { panic("a listed deal can't be refused") }
+  fair
+}
+
+// Plays some turns in which everyone takes what looks best at once. This is how traps are found: a
+// rival whose purse was stripped turns out to have no good move. It stops when the coin returns,
+// since nobody knows what the carts will bring.
+fn play_on(take fair: Fair, turns: Size) -> Fair {
+  for _ in 0..turns {
+    if fair.is_dusk() {
+      if fair.day == fair.return_night() { break }
+      _ = fair.spend_night()
+    }
+
+    if best_sale(fair, 0) is some(sale) {
+      fair = after_sale(fair, sale.offer, sale.change)
+    } else {
+      fair.pass()
+    }
+  }
+
+  fair
+}
+
+// Returns how far a trader is ahead of the others, counting the strongest of them twice.
+fn lead(fair: Fair, trader: Trader) -> Int {
+  var total = 0, strongest = Int.min_value()
+  for other in Trader.all {
+    if other == trader { continue }
+    theirs = prospects(fair, other)
+    total += theirs
+    strongest = max(strongest, theirs)
+  }
+
+  trader_count * prospects(fair, trader) - total - strongest
+}
+
+fn prospects(fair: Fair, trader: Trader) -> Int {
+  point * fair.score(trader) + purse_worth(fair, trader) - curse_risk(fair, trader)
+}
+
+// Money scores nothing, so it matters less to the rich, and less as the fair runs out.
+fn purse_worth(fair: Fair, trader: Trader) -> Int {
+  purse = fair.ledger.purse(trader)
+  turns_left = last_day - fair.day + if has_turn_today(fair, trader) { 1 } else { 0 }
+  money = purse.value()
+  worth = 5 * money + 10 * min(money, 24) + 10 * min(money, 12) + 10 * min(purse.size(), 5)
+  worth * min(turns_left, 3) / 3
+}
+
+// Guesses what the coin will cost tonight, and at its next return.
+fn curse_risk(fair: Fair, trader: Trader) -> Int {
+  var risk = 0
+  if trader == fair.ledger.holder() {
+    risk += if has_turn_today(fair, trader) { point * toll / 3 } else { point * toll }
+  }
+
+  if trader == fair.ledger.home() {
+    turns_to_return = trader_count * (fair.return_night() - fair.day + 1) - fair.turns_taken
+    risk += point * bite * 2 / (2 + turns_to_return)
+  }
+
+  risk
+}
+
+fn has_turn_today(fair: Fair, trader: Trader) -> Bool {
+  fair.order()[fair.turns_taken..].has(trader)
+}
