@@ -6,7 +6,7 @@ pub table Coin | value: Int {
   five         | 5
   seven        | 7
   eleven       | 11
-  cursed       | 9
+  cursed       | 13
 }
 
 const kinds = 6
@@ -35,7 +35,7 @@ pub fn Coins.value(self) -> Int {
       + 5 * @count(:five)
       + 7 * @count(:seven)
       + 11 * @count(:eleven)
-      + 9 * @count(:cursed)
+      + 13 * @count(:cursed)
 
   Coin.all.sum(coin => coin.value * @count(coin))
 }

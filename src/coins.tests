@@ -12,8 +12,8 @@ test "an empty purse makes nothing but zero" {
 }
 
 test "the cursed coin spends like any other" {
-  ways = Coins.of([:two, :seven, :cursed]).ways_to_make(9)
-  expect ways == [Coins.of([:two, :seven]), Coins.of([:cursed])]
+  ways = Coins.of([:two, :eleven, :cursed]).ways_to_make(13)
+  expect ways == [Coins.of([:two, :eleven]), Coins.of([:cursed])]
 }
 
 type FewCoins = List<Coin> where it.size <= 8

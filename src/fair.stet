@@ -11,7 +11,7 @@ pub const nights_per_return = 3
 
 // The points that the coin takes from its holder each night, and from the owner that it returns to.
 pub const toll = 2
-pub const bite = 4
+pub const bite = 5
 
 pub type Day = Int where 1 <= it <= last_day
 type Turns = Int where 0 <= it <= trader_count
@@ -151,7 +151,7 @@ pub fn Fair.spend_night(edit self) -> Night {
     @score(trader)
       == before.score(trader)
         - (if result.holder == trader { 2 } else { 0 })
-        - (if result.home == trader { 4 } else { 0 })
+        - (if result.home == trader { 5 } else { 0 })
   }
 
   claim if before.day == 12 { @is_over } else { @day == before.day + 1 and @turns_taken == 0 }

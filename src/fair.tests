@@ -1,7 +1,7 @@
 // It's Pip's turn, and Pip has the cursed coin as well.
 fn sample() -> Fair {
   purses = [Coins.of([:two, :five]); trader_count]
-  Fair.new(Ledger.new(purses, :pip), Market.of([(:figs, 7), (:ink, 9), (:dice, 9)]))
+  Fair.new(Ledger.new(purses, :pip), Market.of([(:figs, 11), (:ink, 13), (:dice, 13)]))
 }
 
 fn Fair.idle_until_morning(edit self) -> Night {
@@ -34,14 +34,14 @@ test "the holder pays each night, and the third night bites the owner two back" 
   expect fair.idle_until_morning() == Night { day: 1, holder: :wren, home: none }
   expect fair.idle_until_morning() == Night { day: 2, holder: :wren, home: none }
   expect fair.idle_until_morning() == Night { day: 3, holder: :wren, home: :mab }
-  expect fair.scores() == [3, -1, 3, -6]
+  expect fair.scores() == [3, -2, 3, -6]
   expect fair.leaders() == [Trader.pip, Trader.osric]
 }
 
 test "a coin that never moves costs its first owner every toll and every bite" {
   var fair = sample()
   while not fair.is_over { _ = fair.idle_until_morning() }
-  expect fair.scores() == [-40, 0, 0, 0]
+  expect fair.scores() == [-44, 0, 0, 0]
 }
 
 test "everyone has one turn a day, and the last turn before one return" {
@@ -63,7 +63,6 @@ test "everyone has one turn a day, and the last turn before one return" {
 test "the deals are all the payments that can be changed, and no others" {
   for_figs = sample().deals().filter(deal => deal.offer.ware == :figs)
   expect for_figs.map(deal => (deal.offer.payment, deal.changes)) == [
-    (Coins.of([:two, :five]), [Coins.empty()]),
     (Coins.of([:cursed]), [Coins.of([:two])]),
     (Coins.of([:five, :cursed]), [Coins.of([:two, :five])]),
   ]

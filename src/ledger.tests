@@ -1,7 +1,7 @@
 // Pip has the cursed coin as well.
 fn sample() -> Ledger {
   purses = [
-    Coins.of([:two, :five, :eleven]),
+    Coins.of([:three, :five, :eleven]),
     Coins.of([:two, :three, :five]),
     Coins.of([:seven, :eleven]),
     Coins.of([:three]),
@@ -17,7 +17,7 @@ fn tender(buyer: Trader, seller: Trader, price: Size, payment: [Coin]) -> Tender
 test "each bad payment is refused for its own reason" {
   ledger = sample()
   expect ledger.change_choices(tender(:pip, :pip, 5, [:five])) fails :own_stall
-  expect ledger.change_choices(tender(:pip, :mab, 4, [:two, :two])) fails :coins_not_held
+  expect ledger.change_choices(tender(:pip, :mab, 4, [:three, :three])) fails :coins_not_held
   expect ledger.change_choices(tender(:pip, :mab, 6, [:five])) fails :too_little
   expect ledger.change_choices(tender(:pip, :mab, 4, [:five])) fails :no_change
 }
@@ -46,7 +46,7 @@ test "an overpayment strips a purse" {
 
 test "an overpayment drags the cursed coin out" {
   var ledger = sample()
-  offer = tender(:osric, :pip, 2, [:eleven])
+  offer = tender(:osric, :pip, 5, [:seven, :eleven])
   expect ledger.change_choices(offer) == [Coins.of([:cursed])]
   ledger.trade(offer, Coins.of([:cursed]))
   expect ledger.record == [:pip, :osric]
@@ -54,9 +54,9 @@ test "an overpayment drags the cursed coin out" {
 
 test "the coin jumps back two owners, and never past the first" {
   var ledger = sample()
-  ledger.trade(tender(:pip, :mab, 9, [:cursed]), Coins.empty())
-  ledger.trade(tender(:mab, :osric, 9, [:cursed]), Coins.empty())
-  ledger.trade(tender(:osric, :wren, 9, [:cursed]), Coins.empty())
+  ledger.trade(tender(:pip, :mab, 13, [:cursed]), Coins.empty())
+  ledger.trade(tender(:mab, :osric, 13, [:cursed]), Coins.empty())
+  ledger.trade(tender(:osric, :wren, 13, [:cursed]), Coins.empty())
   expect ledger.record == [:pip, :mab, :osric, :wren]
 
   ledger.send_home()

@@ -6,23 +6,19 @@ import ./traders { Trader }
 pub table Ware | seller: Trader | points: Int {
   twine        | :pip           | 2
   candles      | :pip           | 3
-  boots        | :pip           | 4
-  lantern      | :pip           | 5
+  lantern      | :pip           | 4
   eggs         | :mab           | 2
   figs         | :mab           | 3
   honey        | :mab           | 4
-  saffron      | :mab           | 5
   nails        | :osric         | 2
   ink          | :osric         | 3
   kettle       | :osric         | 4
-  astrolabe    | :osric         | 5
   ribbon       | :wren          | 2
   dice         | :wren          | 3
   mask         | :wren          | 4
-  violin       | :wren          | 5
 }
 
-const ware_count = 16
+const ware_count = 12
 
 // A ware has no price once it's sold out.
 pub type Market { prices: [Size?; ware_count] }
@@ -36,7 +32,10 @@ pub fn Market.of(lots: [(Ware, Size)]) -> Market {
 // Returns full stalls. Better wares tend to cost more, but there are bargains.
 pub fn Market.deliver(edit rng: Rng) -> Market {
   var market = Market.of([])
-  for ware in Ware.all { market.prices[Int(ware)] = 2 * ware.points + rng.below(7) }
+  for ware in Ware.all {
+    market.prices[Int(ware)] = 3 * ware.points - 4 + rng.below(5)
+  }
+
   market
 }
 

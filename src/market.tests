@@ -1,8 +1,8 @@
-test "a delivery gives every stall wares of 2, 3, 4 and 5 points" (seed: u32, seller: Trader) {
+test "a delivery gives every stall wares of 2, 3 and 4 points" (seed: u32, seller: Trader) {
   var rng = random.new(seed)
   stall = Market.deliver(edit rng).stall(seller)
-  expect stall.map(((ware, _)) => ware.points) == [2, 3, 4, 5]
-  expect stall.all(((_, price)) => 4 <= price <= 16)
+  expect stall.map(((ware, _)) => ware.points) == [2, 3, 4]
+  expect stall.all(((_, price)) => 2 <= price <= 12)
 }
 
 test "a ware that's sold leaves its stall" {

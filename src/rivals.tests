@@ -1,6 +1,8 @@
+import random
 import ./coins { Coin }
 import ./ledger { Ledger }
 import ./market { Market, Ware }
+import ./setup
 
 // It's Pip's turn on the first day. The purses are Pip's, Mab's, Osric's and Wren's.
 fn fair_with(purses: [List<Coin>; 4], cursed: Trader, lots: [(Ware, Size)]) -> Fair {
@@ -17,15 +19,12 @@ fn Fair.wait_for(edit self, day: Int, buyer: Trader) {
 fn offer(ware: Ware, payment: [Coin]) -> Offer { Offer { ware, payment: Coins.of(payment) } }
 
 test "a holder overpays to be rid of the coin" (skill: Skill) {
-  price = Coin.cursed.value - 2
-  fair = fair_with([[:two, :five, :eleven], [:two], [], []], :pip, [(:figs, price)])
+  fair = fair_with([[:two, :five, :eleven], [:two], [], []], :pip, [(:figs, 11)])
   expect choose_offer(fair, skill)?.payment.has_curse() == true
 }
 
 test "a seller slips the coin into the change" (skill: Skill) {
-  fair = fair_with([[:eleven, :seven], [:two, :seven, :eleven], [], []], :mab, [
-    (:figs, 18 - Coin.cursed.value),
-  ])
+  fair = fair_with([[:eleven, :seven], [:two, :eleven], [], []], :mab, [(:figs, 5)])
 
   deal = fair.deals().first_where(each => each.offer == offer(:figs, [:seven, :eleven]))
     else panic("Mab can change that")
@@ -42,4 +41,55 @@ test "a trader takes the better ware at the same price" (skill: Skill) {
   var fair = fair_with([[:five], [], [], []], :wren, [(:eggs, 5), (:honey, 5)])
   fair.wait_for(2, :pip)
   expect choose_offer(fair, skill) == offer(:honey, [:five])
+}
+
+test "a trader drags the coin out, so that it comes home to someone else" (skill: Skill) {
+  var fair = fair_with([[], [:five, :eleven], [], []], :mab, [(:nails, 13), (:ribbon, 13)])
+  fair.wait_for(2, :mab)
+  fair.buy(offer(:nails, [:cursed]), Coins.empty())
+  fair.buy(offer(:ribbon, [:cursed]), Coins.empty())
+  fair.restock(Market.of([(:dice, 3), (:ink, 5)]))
+  fair.wait_for(3, :mab)
+  expect fair.ledger.home() == :mab
+
+  // Wren's only coin is the cursed one, so it has to be the change.
+  expect choose_offer(fair, skill) == offer(:dice, [:five, :eleven])
+}
+
+test "a sharp trader strips the purse that could have changed the coin" {
+  // Mab has the coin and plays next. Her only way to spend it is to get 2 + 3 + 5 from Osric.
+  fair = fair_with([[:eleven, :three, :three], [], [:two, :three, :five], []], :mab, [
+    (:nails, 3),
+    (:ink, 6),
+  ])
+
+  expect choose_offer(fair, :sharp) == offer(:ink, [:eleven])
+}
+
+// Plays a whole fair in which one trader is sharp and the rest are easy.
+fn sharp_trader_wins(seed: Int, sharp: Trader) -> Bool {
+  var rng = random.new(seed)
+  var fair = setup.open_fair(edit rng)
+  while not fair.is_over {
+    if fair.is_dusk() {
+      _ = setup.next_morning(edit fair, edit rng)
+    } else if choose_offer(fair, if fair.buyer() == sharp { :sharp } else { :easy })
+        is some(chosen) {
+      deal = fair.deals().first_where(each => each.offer == chosen) else panic("it's a deal")
+      fair.buy(chosen, choose_change(fair, deal, :easy))
+    } else {
+      fair.pass()
+    }
+  }
+
+  fair.leaders().has(sharp)
+}
+
+test "a sharp trader wins far more than a quarter of the time against easy ones" {
+  var wins = 0
+  for seed in 0..40 {
+    if sharp_trader_wins(seed, Trader.all[seed % 4]) { wins += 1 }
+  }
+
+  expect wins >= 16
 }

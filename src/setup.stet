@@ -6,16 +6,16 @@ import ./ledger { Ledger }
 import ./market { Market }
 import ./traders { Trader }
 
-const opening_value = 25
+const opening_value = 21
 
-// Every purse of four or five ordinary coins that's worth the opening value.
+// Every purse of three or four ordinary coins that's worth the opening value.
 fn opening_purses() -> List<Coins> {
   var mint = Coins.empty()
   for _ in 0..3 {
     mint = mint.plus(Coins.of([:two, :three, :five, :seven, :eleven]))
   }
 
-  mint.ways_to_make(opening_value).filter(purse => 4 <= purse.size() <= 5)
+  mint.ways_to_make(opening_value).filter(purse => 3 <= purse.size() <= 4)
 }
 
 pub fn open_fair(edit rng: Rng) -> Fair {

@@ -3,7 +3,7 @@ test "the purses differ, and are worth the same but for the curse" (seed: u32) {
   ledger = open_fair(edit rng).ledger
   expect Set.of(Trader.all.map(trader => ledger.purse(trader))).size == 4
   for trader in Trader.all {
-    expect ledger.purse(trader).value() == if trader == ledger.holder() { 34 } else { 25 }
+    expect ledger.purse(trader).value() == if trader == ledger.holder() { 34 } else { 21 }
   }
 }
 
