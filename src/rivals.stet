@@ -13,9 +13,10 @@ pub table Skill | foresight: Size {
 // Prospects are in hundredths of a point.
 const point = 100
 
-// Returns what the buyer does best to offer, or none if they do best to pass.
-pub fn choose_offer(fair: Fair, skill: Skill) -> Offer? {
-  (try best_sale(fair, skill.foresight)).offer
+// Returns the buyer's best deal, or none if they do best to pass.
+pub fn choose_deal(fair: Fair, skill: Skill) -> Deal? {
+  sale = try best_sale(fair, skill.foresight)
+  fair.deals().first_where(deal => deal.offer == sale.offer) else panic("a sale comes from a deal")
 }
 
 // Returns the change that the seller does best to give.

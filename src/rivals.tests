@@ -16,6 +16,8 @@ fn Fair.wait_for(edit self, day: Int, buyer: Trader) {
   }
 }
 
+fn choose_offer(fair: Fair, skill: Skill) -> Offer? { choose_deal(fair, skill)?.offer }
+
 fn offer(ware: Ware, payment: [Coin]) -> Offer { Offer { ware, payment: Coins.of(payment) } }
 
 test "a holder overpays to be rid of the coin" (skill: Skill) {
@@ -73,10 +75,8 @@ fn sharp_trader_wins(seed: Int, sharp: Trader) -> Bool {
   while not fair.is_over {
     if fair.is_dusk() {
       _ = setup.next_morning(edit fair, edit rng)
-    } else if choose_offer(fair, if fair.buyer() == sharp { :sharp } else { :easy })
-        is some(chosen) {
-      deal = fair.deals().first_where(each => each.offer == chosen) else panic("it's a deal")
-      fair.buy(chosen, choose_change(fair, deal, :easy))
+    } else if choose_deal(fair, if fair.buyer() == sharp { :sharp } else { :easy }) is some(deal) {
+      fair.buy(deal.offer, choose_change(fair, deal, :easy))
     } else {
       fair.pass()
     }

@@ -1,0 +1,125 @@
+// The lines that the game prints.
+import unicode
+import ./coins { Coin, Coins }
+import ./fair { Fair, Night, Offer, bite, last_day, toll }
+import ./ledger { Ledger }
+import ./traders { Trader }
+
+// The board shows this much of the record's end, which is more than a jump needs.
+const links_on_board = 6
+
+// Shows coins by their values, with a star on the cursed one.
+pub fn purse(coins: Coins) -> Text {
+  var faces = List<Text>()
+  for coin in Coin.all {
+    faces.grow_by(coins.count(coin), if coin == :cursed { "{coin.value}*" } else { "{coin.value}" })
+  }
+
+  if faces.is_empty() { "nothing" } else { faces.join(" ") }
+}
+
+pub fn dawn(fair: Fair) -> Text {
+  returns = match fair.return_night() - fair.day {
+    0 => "TONIGHT"
+    1 => "tomorrow night"
+    else => "on night {fair.return_night()}"
+  }
+
+  "=== Day {fair.day} of {last_day}. The coin returns {returns}. ==="
+}
+
+// Shows the traders in today's order of play, with an arrow at the one whose turn it is.
+pub fn board(fair: Fair, player: Trader?) -> List<Text> {
+  var rows: List<List<Text>> = [["", "Score", "Purse", "Stall: price (+points)"]]
+  for turn, trader in fair.order() {
+    arrow = if turn == fair.turns_taken { ">" } else { " " }
+    stall = fair.market.stall(trader).map(((ware, price)) => "{ware} {price} (+{ware.points})")
+    rows.push([
+      "{arrow} {name(trader, player)}",
+      "{fair.score(trader)}",
+      purse(fair.ledger.purse(trader)),
+      if stall.is_empty() { "sold out" } else { stall.join(", ") },
+    ])
+  }
+
+  columns(rows, [:left, :right]) + [record(fair.ledger, links_on_board)]
+}
+
+// Shows the last `links` owners, with brackets around the one that the coin would go back to.
+pub fn record(ledger: Ledger, links: Size) -> Text {
+  first = max(ledger.record.size - links, 0)
+  var owners: List<Text> = if first > 0 { ["..."] } else { [] }
+  for link in first..ledger.record.size {
+    owner = ledger.record[link].title
+    owners.push(if link == ledger.home_link() { "[{owner}]" } else { owner })
+  }
+
+  "Record: {owners.join(" > ")}*   (home: {ledger.home().title})"
+}
+
+// Tells of a sale that's about to be made.
+pub fn sale(fair: Fair, offer: Offer, change: Coins) -> List<Text> {
+  require not fair.is_dusk()
+
+  buyer = fair.buyer().title
+  seller = offer.ware.seller.title
+  price = offer.payment.value() - change.value()
+  rest = if change.size() == 0 { "exactly" } else { "and gets {purse(change)} back" }
+  var lines: List<Text> = [
+    "{buyer} buys {seller}'s {offer.ware} (+{offer.ware.points}) for {price}: "
+      + "pays {purse(offer.payment)} {rest}.",
+  ]
+
+  if offer.payment.has_curse() {
+    lines.push("  * {buyer} forces the cursed coin on {seller}!")
+  }
+
+  if change.has_curse() {
+    lines.push("  * The cursed coin comes out in {buyer}'s change!")
+  }
+
+  if change.size() > offer.payment.size() and change == fair.ledger.purse(offer.ware.seller) {
+    lines.push("  * That takes every coin that {seller} had.")
+  }
+
+  lines
+}
+
+pub fn pass(fair: Fair) -> Text {
+  require not fair.is_dusk()
+
+  "{fair.buyer().title} {if fair.deals().is_empty() { "can't buy anything" } else { "passes" }}."
+}
+
+pub fn night(spent: Night) -> List<Text> {
+  holder = spent.holder.title
+  var lines: List<Text> = ["Night {spent.day}: the coin whispers in {holder}'s purse (-{toll})."]
+  if spent.home is some(home) {
+    route = if home == spent.holder { "finds it's already home" } else { "rolls home in the dark" }
+    lines.push("  * It {route}, and bites {home.title} (-{bite})!")
+  }
+
+  lines
+}
+
+pub fn results(fair: Fair, player: Trader?) -> List<Text> {
+  var rows: List<List<Text>> = [["", "Wares", "Curse", "Score"]]
+  for trader in Trader.all.sorted_by(each => -fair.score(each)) {
+    points = [fair.tally(trader).won, -fair.tally(trader).lost, fair.score(trader)]
+    rows.push(["  {name(trader, player)}"] + points.map(number => "{number}"))
+  }
+
+  winners = fair.leaders().map(trader => name(trader, player))
+  verdict = if winners.size == 1 { "wins the fair" } else { "share the win" }
+  ["=== The fair is over. ==="]
+    + columns(rows, [:left, :right, :right, :right])
+    + ["{winners.join(" and ")} {verdict}!"]
+}
+
+fn name(trader: Trader, player: Trader?) -> Text {
+  if trader == player { "{trader.title} (you)" } else { trader.title }
+}
+
+fn columns(rows: [List<Text>], alignments: [unicode.Align]) -> List<Text> {
+  unicode.format_table(rows, alignments).lines().map(line => "{line}")
+}
