@@ -76,22 +76,28 @@ fn play_on(take fair: Fair, turns: Size) -> Fair {
   fair
 }
 
-// Returns how far a trader is ahead of the others, counting the strongest of them twice.
+// Returns how much a trader likes their position: mostly how far they're ahead of the others,
+// counting the strongest of them twice.
 fn lead(fair: Fair, trader: Trader) -> Int {
-  var total = 0, strongest = Int.min_value()
+  var liking = trader_count * (prospects(fair, trader) + purse_worth(fair, trader))
+  var strongest = Int.min_value()
   for other in Trader.all {
     if other == trader { continue }
     theirs = prospects(fair, other)
-    total += theirs
+    liking -= theirs + pity(fair, other)
     strongest = max(strongest, theirs)
   }
 
-  trader_count * prospects(fair, trader) - total - strongest
+  liking - strongest
 }
 
 fn prospects(fair: Fair, trader: Trader) -> Int {
-  point * fair.score(trader) + purse_worth(fair, trader) - curse_risk(fair, trader)
+  point * fair.score(trader) - curse_risk(fair, trader)
 }
+
+// Traders like to shop with someone who's hard up. Without this they starve the leader of custom,
+// and a player who does well sits out for days with an empty purse.
+fn pity(fair: Fair, trader: Trader) -> Int { 60 * max(10 - fair.ledger.purse(trader).value(), 0) }
 
 // Money scores nothing, so it matters less to the rich, and less as the fair runs out.
 fn purse_worth(fair: Fair, trader: Trader) -> Int {

@@ -45,6 +45,14 @@ test "a trader takes the better ware at the same price" (skill: Skill) {
   expect choose_offer(fair, skill) == offer(:honey, [:five])
 }
 
+test "all else being equal, a trader shops with someone who's hard up" {
+  lots: List<(Ware, Size)> = [(:figs, 5), (:ink, 5)]
+  poor_mab = fair_with([[:five], [], [:eleven, :eleven], []], :wren, lots)
+  poor_osric = fair_with([[:five], [:eleven, :eleven], [], []], :wren, lots)
+  expect choose_offer(poor_mab, :easy) == offer(:figs, [:five])
+  expect choose_offer(poor_osric, :easy) == offer(:ink, [:five])
+}
+
 test "a trader drags the coin out, so that it comes home to someone else" (skill: Skill) {
   var fair = fair_with([[], [:five, :eleven], [], []], :mab, [(:nails, 13), (:ribbon, 13)])
   fair.wait_for(2, :mab)
