@@ -1,42 +1,64 @@
 // Runs a fair from its first morning to its last night, and tells what happens.
 import random { Rng }
-import ./fair { Deal, Fair }
+import ./fair { Fair }
+import ./player
 import ./rivals { Skill }
 import ./setup
+import ./traders { Trader }
 import ./view
 
-pub type Game { fair: Fair, rng: Rng, skill: Skill }
+pub type Game {
+  fair: Fair,
+  rng: Rng,
+  skill: Skill,
+  human: Trader?,  // none if the player only watches
+}
 
-pub fn Game.new(seed: Int, skill: Skill) -> Game {
+pub fn Game.new(seed: Int, skill: Skill, human: Trader?) -> Game {
   var rng = random.new(seed)
   fair = setup.open_fair(edit rng)
-  Game { fair, rng, skill }
+  Game { fair, rng, skill, human }
 }
 
 pub fn Game.play(edit self) {
   while not @fair.is_over { @play_day() }
-  print([""] + view.results(@fair, none))
+  view.print([""] + view.results(@fair, @human))
 }
 
 fn Game.play_day(edit self) {
-  print(["", view.dawn(@fair)] + view.board(@fair, none))
-  while not @fair.is_dusk() { @play_turn() }
-  print(view.night(setup.next_morning(edit @fair, edit @rng)))
+  view.print(["", view.dawn(@fair)])
+  while not @fair.is_dusk() {
+    // The board is shown once a day, when it's of most use.
+    if @fair.buyer() == (@human else @fair.order()[0]) {
+      view.print([""] + view.board(@fair, @human) + [""])
+    }
+
+    @play_turn()
+  }
+
+  view.print(view.night(setup.next_morning(edit @fair, edit @rng)))
 }
 
 fn Game.play_turn(edit self) {
-  deal = rivals.choose_deal(@fair, @skill) else {
+  chosen = if @fair.buyer() == @human {
+    player.choose_deal(@fair)
+  } else {
+    rivals.choose_deal(@fair, @skill)
+  }
+
+  deal = chosen else {
     Console.print(view.pass(@fair))
     @fair.pass()
     return
   }
 
-  change = rivals.choose_change(@fair, deal, @skill)
+  change = if deal.offer.ware.seller == @human {
+    player.choose_change(@fair, deal)
+  } else {
+    rivals.choose_change(@fair, deal, @skill)
+  }
+
   story = view.sale(@fair, deal.offer, change)
   @fair.buy(deal.offer, change) catch _ { panic("a deal can't be refused") }
-  print(story)
-}
-
-fn print(lines: [Text]) {
-  for line in lines { Console.print(line) }
+  view.print(story)
 }

@@ -5,14 +5,77 @@ fn with_game(scene: fn()) { scenarios.run(main, autostart: false, scene) }
 
 test "the computer traders play all twelve days, the same way for the same seed" with scenarios {
   with_game(() => {
-    run = run_command("--seed 1 --easy")
+    run = run_command("--seed 1 --easy --watch")
     expect run.exit_code == 0 and run.stdout.contains("=== The fair is over. ===")
     expect run.stdout.count("the coin whispers") == 12 and run.stdout.count("and bites") == 4
-    expect run_command("--seed 1 --easy") == run
-    expect run_command("--seed 2 --easy").stdout.lines()[3..] != run.stdout.lines()[3..]
+    expect run_command("--seed 1 --easy --watch") == run
+    expect run_command("--seed 2 --easy --watch").stdout.lines()[3..] != run.stdout.lines()[3..]
   })
 }
 
 test "a bad option is refused" with scenarios {
   with_game(() => { expect run_command("--seed many").exit_code == 2 })
+}
+
+// Returns what fair 1 prints after its first prompt, without the prompts. At that point:
+//
+//   > Pip (you)  0  3 7 11     twine 2 (+2), candles 5 (+3), lantern 9 (+4)
+//     Mab        0  2 5 7 7    eggs 6 (+2), figs 7 (+3), honey 12 (+4)
+//     Osric      0  7 7 7 13*  nails 6 (+2), ink 9 (+3), kettle 11 (+4)
+//     Wren       0  2 3 5 11   ribbon 4 (+2), dice 9 (+3), mask 8 (+4)
+fn replies(input: Str) -> List<Text> {
+  run = run_command("--seed 1", input: input)
+  expect run.exit_code == 0
+  lines = run.stdout.lines()
+  first = lines.find_where(line => line.starts_with("Your move?")) else panic("no prompt")
+  lines[first..].filter(line => not line.starts_with("Your move?")).map(line => "{line}")
+}
+
+const farewell = "You slip away from the fair. The coin will wait."
+
+test "a refused or mistyped move says why, and costs nothing" with scenarios {
+  with_game(() => {
+    refused = "buy twine 3\nbuy figs 5 2\nbuy honey 11\nbuy ink 11\n\nbuy figs 4\n2\n"
+    lines = replies(refused + "buy figs 7\n")
+    expect lines[..6] == [
+      "You can't buy from your own stall.",
+      "You don't have those coins. You have 3 7 11.",
+      "That comes to 11, and the price is 12.",
+      "Osric can't make 2 in change from 7 7 7 13*.",
+      "The coins are 2, 3, 5, 7, 11 and the cursed 13. Put spaces between them.",
+      "Nobody is waiting for change.",
+    ]
+
+    expect lines[6] == "Pip buys Mab's figs (+3) for 7: pays 7 exactly."
+    expect lines[6..] == replies("buy figs 7\n")
+  })
+}
+
+test "a ware that has gone can't be bought" with scenarios {
+  with_game(() => {
+    expect replies("buy figs 7\nbuy figs 7\n").has("Mab has sold out of figs.")
+  })
+}
+
+test "the player must make change, and chooses how" with scenarios {
+  with_game(() => {
+    lines = replies("pass\n".repeat(7) + "0\n3\n2\n")
+    menu =
+      lines.find("Osric pays 3 7 for your candles, and you owe 5 in change:") else panic("no menu")
+
+    expect lines[menu + 1..menu + 3] == [
+      "  1)  give 2 3  leaving you 2 3 5 7 7 7 11",
+      "  2)  give 5    leaving you 2 2 3 3 7 7 7 11",
+    ]
+
+    expect lines.count(line => line == "A seller must make change when they can.") == 3
+    expect lines.has("Osric buys Pip's candles (+3) for 5: pays 3 7 and gets 5 back.")
+  })
+}
+
+test "quitting, or the end of the input, leaves the fair" with scenarios {
+  with_game(() => {
+    expect replies("quit\npass\n") == [farewell]
+    expect replies("") == [farewell]
+  })
 }

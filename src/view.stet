@@ -1,12 +1,16 @@
 // The lines that the game prints.
 import unicode
 import ./coins { Coin, Coins }
-import ./fair { Fair, Night, Offer, bite, last_day, toll }
-import ./ledger { Ledger }
+import ./fair { Deal, Fair, Night, Offer, bite, last_day, toll }
+import ./ledger { Ledger, Refusal, Tender }
 import ./traders { Trader }
 
 // The board shows this much of the record's end, which is more than a jump needs.
 const links_on_board = 6
+
+pub fn print(lines: [Text]) {
+  for line in lines { Console.print(line) }
+}
 
 // Shows coins by their values, with a star on the cursed one.
 pub fn purse(coins: Coins) -> Text {
@@ -83,6 +87,34 @@ pub fn sale(fair: Fair, offer: Offer, change: Coins) -> List<Text> {
   }
 
   lines
+}
+
+pub fn refusal(ledger: Ledger, tender: Tender, reason: Refusal) -> Text {
+  paid = tender.payment.value()
+  match reason {
+    :own_stall => "You can't buy from your own stall."
+    :coins_not_held => "You don't have those coins. You have {purse(ledger.purse(tender.buyer))}."
+    :too_little => "That comes to {paid}, and the price is {tender.price}."
+    :no_change => "{tender.seller.title} can't make {paid - tender.price} in change "
+      + "from {purse(ledger.purse(tender.seller))}."
+    :wrong_change => "That isn't the right change."
+  }
+}
+
+// Lists the ways in which the player can make change, and what each would leave them.
+pub fn change_menu(fair: Fair, deal: Deal) -> List<Text> {
+  require not fair.is_dusk()
+
+  Offer { ware, payment } = deal.offer
+  var rows = List<List<Text>>()
+  for index, change in deal.changes {
+    left = fair.ledger.purse(ware.seller).minus(change).plus(payment)
+    rows.push(["  {index + 1})", "give {purse(change)}", "leaving you {purse(left)}"])
+  }
+
+  owed = deal.changes[0].value()
+  ["{fair.buyer().title} pays {purse(payment)} for your {ware}, and you owe {owed} in change:"]
+    + columns(rows, [])
 }
 
 pub fn pass(fair: Fair) -> Text {

@@ -1,0 +1,44 @@
+// Reads what the player types.
+import ./coins { Coin, Coins }
+import ./fair { Offer }
+import ./market { Ware }
+
+pub type Command =
+  | buy(Offer)
+  | pass
+  | pick(Int)  // one of the numbered ways to make change
+  | look
+  | quit
+
+pub table Mistake | message: Str {
+  unknown_command | "That isn't a command."
+  unknown_ware    | "No stall sells that. Name a ware and your coins, as in: buy figs 5 3"
+  unknown_coin    | "The coins are 2, 3, 5, 7, 11 and the cursed 13. Put spaces between them."
+  no_payment      | "Name the coins that you pay with, as in: buy figs 5 3"
+}
+
+pub fn parse(line: Str) -> Command {
+  lower = line.lower_ascii()
+  words = lower.words().list()
+  match words {
+    ["buy", ware, ..] => :buy(parse_offer(ware, words[2..]))
+    ["buy"] => fail Mistake.no_payment
+    ["pass"] => :pass
+    ["look"] => :look
+    ["quit"] => :quit
+    [word] => :pick(word.to_int() else fail Mistake.unknown_command)
+    else => fail Mistake.unknown_command
+  }
+}
+
+fn parse_offer(name: Str, faces: [Str]) -> Offer {
+  ware = Ware.from_name(name) else fail Mistake.unknown_ware
+  if faces.is_empty() { fail Mistake.no_payment }
+  Offer { ware, payment: Coins.of(faces.map(face => parse_coin(face))) }
+}
+
+// The cursed coin is shown with a star, which the player needn't type.
+fn parse_coin(face: Str) -> Coin {
+  if face == "{Coin.cursed.value}*" { return :cursed }
+  Coin.all.first_where(coin => face == "{coin.value}") else fail Mistake.unknown_coin
+}

@@ -1,0 +1,80 @@
+// Asks the player for their moves. Nothing here can change the fair.
+import io
+import system
+import ./coins { Coins }
+import ./commands { Command }
+import ./fair { Deal, Fair, Offer, SoldOut }
+import ./ledger { Refusal }
+import ./traders { Trader }
+import ./view
+
+pub const seat: Trader = :pip
+
+// The player typed quit, or their input ended.
+pub type Left {}
+
+// Returns the deal that the player makes, or none if they pass.
+pub fn choose_deal(fair: Fair) -> Deal? {
+  require not fair.is_dusk()
+
+  if fair.deals().is_empty() { return none }
+  loop {
+    match ask(fair, "Your move? (buy WARE COINS, pass, look, quit)") {
+      :buy(offer) => if propose(fair, offer) is some(deal) { return deal }
+      :pass => return none
+      else => Console.print("Nobody is waiting for change.")
+    }
+  }
+}
+
+// Returns the deal, or says why the offer is refused.
+fn propose(fair: Fair, offer: Offer) -> Deal? {
+  require not fair.is_dusk()
+
+  tender = fair.tender(offer) catch SoldOut(_) {
+    Console.print("{offer.ware.seller.title} has sold out of {offer.ware}.")
+    return none
+  }
+
+  changes = fair.ledger.change_choices(tender) catch Refusal(reason) {
+    Console.print(view.refusal(fair.ledger, tender, reason))
+    return none
+  }
+
+  Deal { offer, changes }
+}
+
+// Returns the change that the player gives as a seller. They're only asked if there's a choice.
+pub fn choose_change(fair: Fair, deal: Deal) -> Coins {
+  require not fair.is_dusk()
+
+  if deal.changes is [only] { return only }
+  view.print(view.change_menu(fair, deal))
+  loop {
+    command = ask(fair, "Which change? (a number from 1 to {deal.changes.size})")
+    if command is :pick(number) and 1 <= number <= deal.changes.size {
+      return deal.changes[number - 1]
+    }
+
+    Console.print("A seller must make change when they can.")
+  }
+}
+
+// Returns the next move that's typed, and meanwhile answers the commands that aren't moves.
+fn ask(fair: Fair, prompt: Str) -> Command {
+  loop {
+    Console.print(prompt)
+    line = (io.read_stdin_line(system.no_limit) else fail Left {}).utf8_lossy()
+    if line.is_blank() { continue }
+    command = commands.parse(line) catch mistake {
+      Console.print(mistake.message)
+      continue
+    }
+
+    match command {
+      :look => view.print(view.board(fair, seat))
+      :quit => fail Left {}
+      :buy(_) | :pass | :pick(_) => return command
+    }
+  }
+}
