@@ -7,11 +7,15 @@ pub type Command =
   | buy(Offer)
   | pass
   | pick(Int)  // one of the numbered ways to make change
+  | ways(Ware?)
+  | hint
   | look
+  | record
+  | help
   | quit
 
 pub table Mistake | message: Str {
-  unknown_command | "That isn't a command."
+  unknown_command | "That isn't a command. Type help to list them."
   unknown_ware    | "No stall sells that. Name a ware and your coins, as in: buy figs 5 3"
   unknown_coin    | "The coins are 2, 3, 5, 7, 11 and the cursed 13. Put spaces between them."
   no_payment      | "Name the coins that you pay with, as in: buy figs 5 3"
@@ -21,10 +25,15 @@ pub fn parse(line: Str) -> Command {
   lower = line.lower_ascii()
   words = lower.words().list()
   match words {
+    ["ways"] => :ways(none)
+    ["ways", ware] | ["buy", ware] => :ways(parse_ware(ware))
     ["buy", ware, ..] => :buy(parse_offer(ware, words[2..]))
     ["buy"] => fail Mistake.no_payment
     ["pass"] => :pass
+    ["hint"] => :hint
     ["look"] => :look
+    ["record"] => :record
+    ["help"] | ["rules"] | ["?"] => :help
     ["quit"] => :quit
     [word] => :pick(word.to_int() else fail Mistake.unknown_command)
     else => fail Mistake.unknown_command
@@ -32,10 +41,10 @@ pub fn parse(line: Str) -> Command {
 }
 
 fn parse_offer(name: Str, faces: [Str]) -> Offer {
-  ware = Ware.from_name(name) else fail Mistake.unknown_ware
-  if faces.is_empty() { fail Mistake.no_payment }
-  Offer { ware, payment: Coins.of(faces.map(face => parse_coin(face))) }
+  Offer { ware: parse_ware(name), payment: Coins.of(faces.map(face => parse_coin(face))) }
 }
+
+fn parse_ware(name: Str) -> Ware { Ware.from_name(name) else fail Mistake.unknown_ware }
 
 // The cursed coin is shown with a star, which the player needn't type.
 fn parse_coin(face: Str) -> Coin {

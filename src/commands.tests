@@ -10,6 +10,10 @@ test "any payment can be typed as it's shown" (ware: Ware, first: Coin, rest: Li
   expect parse("buy {ware} {view.purse(payment)}") == :buy(Offer { ware, payment })
 }
 
+test "buying without coins asks for the ways to pay" {
+  expect parse(each("buy figs", "ways figs")) == :ways(Ware.figs)
+}
+
 test "each mistake is named" {
   expect parse(each("dance", "pass now", "99999999999999999999")) fails :unknown_command
   expect parse("buy goat 5") fails :unknown_ware

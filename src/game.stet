@@ -21,6 +21,7 @@ pub fn Game.new(seed: Int, skill: Skill, human: Trader?) -> Game {
 }
 
 pub fn Game.play(edit self) {
+  if @human is not none { view.print([""] + view.rules()) }
   while not @fair.is_over { @play_day() }
   view.print([""] + view.results(@fair, @human))
 }

@@ -79,3 +79,15 @@ test "quitting, or the end of the input, leaves the fair" with scenarios {
     expect replies("") == [farewell]
   })
 }
+
+test "asking questions doesn't change the game, and a hint can be typed as it is" with scenarios {
+  with_game(() => {
+    move = replies("hint\n")[0].strip_prefix("Hint: ") else panic("no hint")
+    played = replies("{move}\n")
+    expect played[0].starts_with("Pip buys")
+
+    asked = replies("help\nways\nways figs\nlook\nrecord\nhint\n{move}\n")
+    expect asked.has("quit           leave the fair") and asked.has("  buy figs 7       +3  exact")
+    expect asked.last_items(played.size) == played
+  })
+}

@@ -5,6 +5,7 @@ import ./coins { Coins }
 import ./commands { Command }
 import ./fair { Deal, Fair, Offer, SoldOut }
 import ./ledger { Refusal }
+import ./rivals
 import ./traders { Trader }
 import ./view
 
@@ -19,9 +20,11 @@ pub fn choose_deal(fair: Fair) -> Deal? {
 
   if fair.deals().is_empty() { return none }
   loop {
-    match ask(fair, "Your move? (buy WARE COINS, pass, look, quit)") {
+    match ask(fair, "Your move? (buy WARE COINS, ways, hint, pass, help)") {
       :buy(offer) => if propose(fair, offer) is some(deal) { return deal }
       :pass => return none
+      :ways(ware) => view.print(view.ways(fair, ware))
+      :hint => Console.print(view.hint(rivals.choose_deal(fair, :sharp)))
       else => Console.print("Nobody is waiting for change.")
     }
   }
@@ -51,16 +54,16 @@ pub fn choose_change(fair: Fair, deal: Deal) -> Coins {
   if deal.changes is [only] { return only }
   view.print(view.change_menu(fair, deal))
   loop {
-    command = ask(fair, "Which change? (a number from 1 to {deal.changes.size})")
-    if command is :pick(number) and 1 <= number <= deal.changes.size {
-      return deal.changes[number - 1]
+    match ask(fair, "Which change? (a number from 1 to {deal.changes.size})") {
+      :pick(number) if 1 <= number <= deal.changes.size => return deal.changes[number - 1]
+      :hint => Console.print("Hint: give {view.purse(rivals.choose_change(fair, deal, :sharp))}")
+      else => Console.print("A seller must make change when they can.")
     }
-
-    Console.print("A seller must make change when they can.")
   }
 }
 
-// Returns the next move that's typed, and meanwhile answers the commands that aren't moves.
+// Answers the commands that mean the same at every prompt, until another is typed, and returns
+// that.
 fn ask(fair: Fair, prompt: Str) -> Command {
   loop {
     Console.print(prompt)
@@ -73,8 +76,10 @@ fn ask(fair: Fair, prompt: Str) -> Command {
 
     match command {
       :look => view.print(view.board(fair, seat))
+      :record => Console.print(view.record(fair.ledger, fair.ledger.record.size))
+      :help => view.print(view.rules() + [""] + view.command_list())
       :quit => fail Left {}
-      :buy(_) | :pass | :pick(_) => return command
+      :buy(_) | :pass | :pick(_) | :ways(_) | :hint => return command
     }
   }
 }

@@ -3,6 +3,7 @@ import unicode
 import ./coins { Coin, Coins }
 import ./fair { Deal, Fair, Night, Offer, bite, last_day, toll }
 import ./ledger { Ledger, Refusal, Tender }
+import ./market { Ware }
 import ./traders { Trader }
 
 // The board shows this much of the record's end, which is more than a jump needs.
@@ -10,6 +11,36 @@ const links_on_board = 6
 
 pub fn print(lines: [Text]) {
   for line in lines { Console.print(line) }
+}
+
+pub fn rules() -> List<Text> {
+  text = """
+    You are Pip. Each day you may buy one ware from a rival, and score its points.
+    The best score after {last_day} days wins. Money scores nothing.
+
+    Pay with any of your coins. The seller must make exact change from their own
+    purse if they can, and chooses how. If they can't, you may try again.
+
+    The {Coin.cursed.value}* is cursed. It spends like any coin, but costs its holder {toll} points each
+    night. Every third night it then jumps two owners back along the record, to
+    the name in [brackets], and bites them for {bite}. Next morning the stalls refill.
+    """
+
+  lines_of(text)
+}
+
+pub fn command_list() -> List<Text> {
+  text = """
+    buy figs 5 3   buy the figs, paying with a 5 and a 3
+    ways           list every payment that would work (or: ways figs)
+    hint           ask what a sharp trader would do
+    pass           buy nothing today
+    look           show the purses and stalls again
+    record         show the coin's whole chain of owners
+    quit           leave the fair
+    """
+
+  lines_of(text)
 }
 
 // Shows coins by their values, with a star on the cursed one.
@@ -89,6 +120,42 @@ pub fn sale(fair: Fair, offer: Offer, change: Coins) -> List<Text> {
   lines
 }
 
+// Lists the payments that would buy one ware, or any if none is named.
+pub fn ways(fair: Fair, only: Ware?) -> List<Text> {
+  require not fair.is_dusk()
+
+  deals = fair.deals().filter(deal => only is none or deal.offer.ware == only)
+  if deals.is_empty() { return ["You have no way to buy that."] }
+  in_order = deals.sorted_by(deal => (Int(deal.offer.ware), deal.offer.payment.value()))
+  columns(in_order.map(deal => way(deal)), [])
+}
+
+fn way(deal: Deal) -> List<Text> {
+  Deal { offer, changes } = deal
+  back = changes.map(change => purse(change)).join(" or ")
+  var row: List<Text> = [
+    "  {buy_command(offer)}",
+    "+{offer.ware.points}",
+    if changes[0].size() == 0 { "exact" } else { "get {back}" },
+  ]
+
+  if offer.payment.has_curse() {
+    row.push("curses {offer.ware.seller.title}")
+  } else if changes.all(change => change.has_curse()) {
+    row.push("drags the coin out")
+  } else if changes.any(change => change.has_curse()) {
+    row.push("risks the coin")
+  }
+
+  row
+}
+
+pub fn hint(best: Deal?) -> Text {
+  "Hint: {if best is some(deal) { buy_command(deal.offer) } else { "pass" }}"
+}
+
+fn buy_command(offer: Offer) -> Text { "buy {offer.ware} {purse(offer.payment)}" }
+
 pub fn refusal(ledger: Ledger, tender: Tender, reason: Refusal) -> Text {
   paid = tender.payment.value()
   match reason {
@@ -153,5 +220,7 @@ fn name(trader: Trader, player: Trader?) -> Text {
 }
 
 fn columns(rows: [List<Text>], alignments: [unicode.Align]) -> List<Text> {
-  unicode.format_table(rows, alignments).lines().map(line => "{line}")
+  lines_of(unicode.format_table(rows, alignments))
 }
+
+fn lines_of(text: Str) -> List<Text> { text.lines().map(line => "{line}") }

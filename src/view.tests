@@ -40,3 +40,20 @@ test "a long record is cut at the front, and marks the coin's home" {
 test "a tie is shared" {
   expect results(sample(), :pip).last() == "Pip (you) and Mab and Osric and Wren share the win!"
 }
+
+test "the ways say where the coin may go" {
+  purses = [Coins.of([:seven, :eleven]), Coins.of([:two, :eleven]), Coins.empty(), Coins.empty()]
+  market = Market.of([(:figs, 5), (:honey, 3)])
+  expect ways(Fair.new(Ledger.new(purses, :mab), market), none) == [
+    "  buy figs 7      +3  get 2",
+    "  buy figs 7 11   +3  get 2 11 or 13*  risks the coin",
+    "  buy honey 7 11  +4  get 2 13*        drags the coin out",
+  ]
+
+  expect ways(sample(), :figs) == [
+    "  buy figs 13*    +3  get 2      curses Mab",
+    "  buy figs 2 13*  +3  get 2 2    curses Mab",
+    "  buy figs 5 13*  +3  get 2 2 3  curses Mab",
+  ]
+  expect ways(sample(), each(Ware.twine, Ware.ink)) == ["You have no way to buy that."]
+}
