@@ -1,3 +1,6 @@
+import random
+import ./coins { Coin }
+
 // It's Pip's turn, and Pip has the cursed coin as well.
 fn sample() -> Fair {
   purses = [Coins.of([:two, :five]); trader_count]
@@ -68,4 +71,28 @@ test "the deals are all the payments that can be changed, and no others" {
   ]
 
   expect sample().deals().all(deal => deal.offer.ware != :eggs)
+}
+
+type SmallPurse = List<Coin> where it.size <= 4
+
+fn ordinary(coins: [Coin]) -> Coins { Coins.of(coins.filter(coin => coin != :cursed)) }
+
+test "the list of deals agrees with asking the ledger about each payment" (
+  held: [SmallPurse; 4],
+  first_owner: Trader,
+  seed: u32,
+) {
+  var rng = random.new(seed)
+  purses = [ordinary(held[0]), ordinary(held[1]), ordinary(held[2]), ordinary(held[3])]
+  fair = Fair.new(Ledger.new(purses, first_owner), Market.deliver(edit rng))
+  var expected = List<Deal>()
+  for ware in Ware.all {
+    for payment in fair.ledger.purse(:pip).handfuls() {
+      offer = Offer { ware, payment }
+      changes = fair.ledger.change_choices(fair.tender(offer)) catch ledger.Refusal(_) { continue }
+      expected.push(Deal { offer, changes })
+    }
+  }
+
+  expect fair.deals() == expected
 }
