@@ -16,3 +16,18 @@
 5. The coin goes back to the owner that the public record points to, and only on a return night.
 6. I gain points only by buying, and lose them only to the coin.
 7. A refused or mistyped move costs me nothing, not even my turn.
+
+## Other rules that a player would notice
+- Each day opens one seat further round the square, so each trader has the last turn before one return.
+- The opening purses differ, but each has three or four coins worth 21. The cursed coin is extra, and
+  its first owner is drawn at random.
+- A stall gets one each of three wares, worth 2, 3 and 4 points, and priced 2–6, 5–9 and 8–12. A
+  delivery replaces what was left.
+- Nobody may buy from their own stall. Anyone may pass, and a player with no possible purchase passes
+  without being asked.
+- The player is asked about change only when there's more than one way to make it.
+- A trader can be in the record many times, so the coin's home may be its holder. It still bites.
+- The last night has its toll and its return. Scores can go below zero, and a tie is shared.
+- The computer traders see only what the player sees. They favor the stall of anyone with less than
+  10 in their purse, so that a poor player is seldom left with nothing to do.
+- `quit`, or the end of the input, leaves the fair with exit code 0. Nothing is saved.

@@ -1,3 +1,56 @@
 # The Coin That Comes Back
 
-A shopping game of exact change, for the terminal. SPEC.md describes it.
+A shopping game of exact change, for the terminal. You and three computer traders buy from each
+other with small purses of awkward coins. One coin is cursed, and you want it in someone else's.
+
+    stet build            # writes tmp/main
+    tmp/main              # play a new fair
+    tmp/main --seed 1     # play the same fair again
+    tmp/main --easy       # against traders who don't look ahead
+    tmp/main --watch      # watch four computer traders
+
+## How to play
+You are Pip. On each of 12 days, each trader may buy one ware from a rival and score its points.
+The best score wins. Money scores nothing.
+
+- Pay with any of your coins: 2s, 3s, 5s, 7s and 11s. The seller must make exact change from their
+  own purse if they can, and chooses how. If they can't, you may try something else.
+- The cursed coin, `13*`, spends like any other, and costs its holder 2 points each night.
+- Every third night it then jumps two owners back along the public record, and bites that owner for
+  5 points. Those two owners are struck off the record, and in the morning the stalls are refilled.
+
+Fair 1 opens like this. The brackets in the record mark where the coin would go home to.
+
+                 Score  Purse      Stall: price (+points)
+    > Pip (you)      0  3 7 11     twine 2 (+2), candles 5 (+3), lantern 9 (+4)
+      Mab            0  2 5 7 7    eggs 6 (+2), figs 7 (+3), honey 12 (+4)
+      Osric          0  7 7 7 13*  nails 6 (+2), ink 9 (+3), kettle 11 (+4)
+      Wren           0  2 3 5 11   ribbon 4 (+2), dice 9 (+3), mask 8 (+4)
+    Record: [Osric]*   (home: Osric)
+
+Type `buy mask 7 11` to pay 18 for the mask, which strips Wren of her 2, 3 and 5. `ways` lists every
+payment that would work, and `hint` suggests one. There are also `pass`, `look`, `record`, `help`
+and `quit`.
+
+Three tricks are worth knowing. *Force* the coin on someone who has already had their turn. *Strip*
+a purse of the coins that the holder needs as change. And when the coin is about to come home to
+you, overpay its holder to *drag* it out, so that it goes home to someone else.
+
+## What's proved
+- In every sale, the payment minus the change is the ware's price. The buyer held the payment and
+  the seller held the change, and no other coin moves.
+- A payment that the buyer holds, and that's enough, is refused at a rival's stall for lack of change
+  exactly when no combination of the seller's coins makes it. A refused sale changes nothing.
+- No sale or jump makes or loses a coin. There is always exactly one cursed coin, and the record
+  ends with its holder.
+- The record gains a name when a sale moves the coin. On nights 3, 6, 9 and 12, and no others, the
+  coin goes two owners back, or to the first if there aren't two.
+- A purchase scores the ware's points for its buyer alone. A night takes 2 points from the holder,
+  5 from the owner that the coin returns to, if it does, and nothing else.
+- The winners are exactly the traders with the best score.
+
+## What's only tested
+- The list of all possible deals, which `ways`, the computer traders and "can't buy anything" use.
+- The order of play, the opening purses, the deliveries, and how well the computer traders play.
+- Reading your commands, and printing what happened. test/audit.py plays 100 fairs through the
+  built program, and checks the sales, refusals, boards and nights against books of its own.
