@@ -92,10 +92,6 @@ fn with_each_count(handfuls: [Coins], kind: Int, most: Size) -> List<Coins> {
 
   var found = List<Coins>()
   for count in 0..most + 1 {
-    invariant every part: Coins {
-      found.has(part) == (part.counts[kind] < count and handfuls.has(part.with_count(kind, 0)))
-    }
-
     for at, handful in handfuls {
       invariant every part: Coins {
         found.has(part)
