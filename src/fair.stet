@@ -121,6 +121,14 @@ pub fn Fair.buy(edit self, offer: Offer, change: Coins) {
     }
   }
 
+  // The other wares keep their prices, the day is the same, and nobody's losses change.
+  claim every ware: Ware {
+    ware == offer.ware or @market.price(ware) == before.market.price(ware)
+  }
+
+  claim @day == before.day and not @is_over
+  claim every trader: Trader { @tally(trader).lost == before.tally(trader).lost }
+
   tender = @tender(offer)
   @ledger.trade(tender, change)
   @market.sell_out(offer.ware)
@@ -155,6 +163,10 @@ pub fn Fair.spend_night(edit self) -> Night {
   }
 
   claim if before.day == 12 { @is_over } else { @day == before.day + 1 and @turns_taken == 0 }
+
+  // The wares keep their prices, and nobody's winnings change.
+  claim @market == before.market
+  claim every trader: Trader { @tally(trader).won == before.tally(trader).won }
 
   var night = Night { day: @day, holder: @ledger.holder(), home: none }
   @tallies[Int(night.holder)].lost += toll

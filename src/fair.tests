@@ -23,6 +23,15 @@ test "a purchase scores, sells the ware out and ends the turn" {
   expect fair.buy(with_curse(:ink), Coins.empty()) fails SoldOut { ware: :ink }
 }
 
+test "a purchase and a night leave the other wares as they were" {
+  var fair = sample()
+  fair.buy(with_curse(:ink), Coins.empty())
+  left = Market.of([(:figs, 11), (:dice, 13)])
+  expect fair.market == left and fair.day == 1
+  _ = fair.idle_until_morning()
+  expect fair.market == left
+}
+
 test "a refusal doesn't use up the turn" {
   var fair = sample()
   expect fair.buy(with_curse(:figs), Coins.empty()) fails ledger.Refusal.wrong_change
