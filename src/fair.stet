@@ -76,19 +76,85 @@ pub fn Fair.tender(self, offer: Offer) -> Tender {
   Tender { buyer: @buyer(), seller: offer.ware.seller, price, payment: offer.payment }
 }
 
+// Says whether the buyer could buy this now, and get this change. It's worded from the spec, and
+// not from the code that sells or lists.
+pub spec fn Fair.can_buy(self, offer: Offer, change: Coins) -> Bool {
+  not @is_dusk()
+    and offer.ware.seller != @buyer()
+    and @ledger.purse(@buyer()).covers(offer.payment)
+    and @ledger.purse(offer.ware.seller).covers(change)
+    and @market.price(offer.ware) is some(price)
+    and offer.payment.value() - change.value() == price
+}
+
+// Says whether there's nothing at all that the buyer could buy.
+pub spec fn Fair.is_stuck(self) -> Bool {
+  every offer: Offer, change: Coins { not @can_buy(offer, change) }
+}
+
+// Says whether the offer would be accepted, and the deal has just the right ways to make change.
+pub spec fn Fair.is_deal(self, deal: Deal) -> Bool {
+  deal.changes.size > 0
+    and every change: Coins { deal.changes.has(change) == @can_buy(deal.offer, change) }
+}
+
+// Says whether the offer is among the deals, if there's any change that would let it through.
+pub spec fn Fair.is_listed(self, offer: Offer, deals: [Deal]) -> Bool {
+  every change: Coins {
+    if @can_buy(offer, change) {
+      any deal in deals { deal.offer == offer }
+    }
+  }
+}
+
 // Works through the buyer's possible payments, and returns those that would buy something. The
 // computer traders call this thousands of times a turn, so it goes through each purse just once.
 pub fn Fair.deals(self) -> List<Deal> {
   require not @is_dusk()
+  claim every deal in result { @is_deal(deal) }
+  claim every offer: Offer { @is_listed(offer, result) }
+  claim result.is_empty() == @is_stuck()
 
   payments = @ledger.purse(@buyer()).handfuls()
   var deals = List<Deal>()
-  for seller in Trader.all {
+  for sellers_done, seller in Trader.all {
+    invariant every deal in deals { @is_deal(deal) }
+    invariant every offer: Offer {
+      if Int(offer.ware.seller) < sellers_done { @is_listed(offer, deals) }
+    }
+
     if seller == @buyer() { continue }
     changes_by_value = @ledger.purse(seller).handfuls().group_by(change => change.value())
-    for (ware, price) in @market.stall(seller) {
-      for payment in payments {
+    stall = @market.stall(seller)
+    for wares_done, (ware, price) in stall {
+      invariant every deal in deals { @is_deal(deal) }
+      invariant every offer: Offer {
+        if Int(offer.ware.seller) < sellers_done
+            or stall[..wares_done].any(lot => lot.0 == offer.ware) {
+          @is_listed(offer, deals)
+        }
+      }
+
+      prove stall.has((ware, price))
+      prove ware.seller == seller and @market.price(ware) == price
+      for payments_done, payment in payments {
+        invariant every deal in deals { @is_deal(deal) }
+        invariant every offer: Offer {
+          if Int(offer.ware.seller) < sellers_done
+              or stall[..wares_done].any(lot => lot.0 == offer.ware)
+              or (offer.ware == ware and payments[..payments_done].has(offer.payment)) {
+            @is_listed(offer, deals)
+          }
+        }
+
         changes = changes_by_value.get(payment.value() - price) else continue
+        prove payments.has(payment)
+        prove every change: Coins {
+          changes.has(change)
+            == (@ledger.purse(seller).covers(change) and change.value() == payment.value() - price)
+        }
+
+        prove @is_deal(Deal { offer: Offer { ware, payment }, changes })
         deals.push(Deal { offer: Offer { ware, payment }, changes })
       }
     }
@@ -107,6 +173,7 @@ pub fn Fair.buy(edit self, offer: Offer, change: Coins) {
       and before.ledger.can_pay(before.tender(offer))
       and before.ledger.is_right_change(before.tender(offer), change))
 
+  claim succeeds == before.can_buy(offer, change)
   claim if succeeds {
     before.market.price(offer.ware) == offer.payment.value() - change.value()
       and @ledger.is_after_trade(before.ledger, before.tender(offer), change)

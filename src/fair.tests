@@ -82,12 +82,20 @@ test "the deals are all the payments that can be changed, and no others" {
   expect sample().deals().all(deal => deal.offer.ware != :eggs)
 }
 
-type SmallPurse = List<Coin> where it.size <= 4
+test "a deal may take every coin of two large purses" {
+  twos = Coins.of(List.filled(8, Coin.two))
+  threes = Coins.of(List.filled(8, Coin.three))
+  purses = [threes, twos, Coins.empty(), Coins.empty()]
+  fair = Fair.new(Ledger.new(purses, :wren), Market.of([(:figs, 8)]))
+  expect fair.deals().has(Deal { offer: Offer { ware: :figs, payment: threes }, changes: [twos] })
+}
+
+type Purse = List<Coin> where it.size <= 10
 
 fn ordinary(coins: [Coin]) -> Coins { Coins.of(coins.filter(coin => coin != :cursed)) }
 
 test "the list of deals agrees with asking the ledger about each payment" (
-  held: [SmallPurse; 4],
+  held: [Purse; 4],
   first_owner: Trader,
   seed: u32,
 ) {

@@ -43,6 +43,10 @@ pub fn Market.price(self, ware: Ware) -> Size? { @prices[Int(ware)] }
 
 // Returns the wares that are left on a trader's stall, with their prices.
 pub fn Market.stall(self, seller: Trader) -> List<(Ware, Size)> {
+  claim every ware: Ware, price: Size {
+    result.has((ware, price)) == (ware.seller == seller and @price(ware) == price)
+  }
+
   Ware.all.filter(ware => ware.seller == seller).filter_map(ware => (ware, try @price(ware)))
 }
 
