@@ -46,21 +46,37 @@ pub fn Fair.tally(self, trader: Trader) -> Tally { @tallies[Int(trader)] }
 pub fn Fair.score(self, trader: Trader) -> Int { @tally(trader).won - @tally(trader).lost }
 
 // Returns today's order of play. Each day opens one seat further round the square.
-pub fn Fair.order(self) -> List<Trader> { List.filled_by(trader_count, turn => seat(@day, turn)) }
+pub fn Fair.order(self) -> List<Trader> {
+  claim result.size == 4 and every turn in 0..4 { Int(result[turn]) == (@day - 1 + turn) % 4 }
+
+  // Nobody misses a day, or has two turns in one.
+  claim every trader: Trader { result.count(each => each == trader) == 1 }
+
+  List.filled_by(trader_count, turn => seat(@day, turn))
+}
 
 fn seat(day: Day, turn: Size) -> Trader { Trader.all[(day - 1 + turn) % trader_count] }
 
-pub fn Fair.is_dusk(self) -> Bool { @turns_taken == trader_count }
+pub fn Fair.is_dusk(self) -> Bool {
+  claim result == (@turns_taken == @order().size)
+
+  @turns_taken == trader_count
+}
 
 // Returns the trader whose turn it is.
 pub fn Fair.buyer(self) -> Trader {
   require not @is_dusk()
+  claim result == @order()[@turns_taken]
 
   seat(@day, @turns_taken)
 }
 
 // Returns the number of the night on which the coin next returns. Night n follows day n.
-pub fn Fair.return_night(self) -> Int { @day.round_up(nights_per_return) }
+pub fn Fair.return_night(self) -> Int {
+  claim result is 3 | 6 | 9 | 12 and @day <= result < @day + 3
+
+  @day.round_up(nights_per_return)
+}
 
 pub fn Fair.tender(self, offer: Offer) -> Tender {
   require not @is_dusk()

@@ -37,7 +37,11 @@ pub fn Ledger.holder(self) -> Trader {
 }
 
 // Returns the owner that the coin would go back to if it jumped now.
-pub fn Ledger.home(self) -> Trader { @record[@home_link()] }
+pub fn Ledger.home(self) -> Trader {
+  claim result == @record.last_items(3)[0]
+
+  @record[@home_link()]
+}
 
 // Returns that owner's place in the record.
 pub fn Ledger.home_link(self) -> Size { max(@record.size - 1 - jump_length, 0) }
