@@ -17,8 +17,17 @@ pub type Coins { counts: [Size; kinds] }
 pub fn Coins.empty() -> Coins { Coins { counts: [0; kinds] } }
 
 pub fn Coins.of(coins: [Coin]) -> Coins {
+  claim every coin: Coin { result.count(coin) == coins.count(each => each == coin) }
+
   var handful = Coins.empty()
-  for coin in coins { handful.counts[Int(coin)] += 1 }
+  for at, coin in coins {
+    invariant every kind: Coin {
+      handful.count(kind) == coins[..at].count(each => each == kind)
+    }
+
+    handful.counts[Int(coin)] += 1
+  }
+
   handful
 }
 
@@ -26,7 +35,17 @@ pub fn Coins.count(self, coin: Coin) -> Size { @counts[Int(coin)] }
 
 pub fn Coins.has_curse(self) -> Bool { @count(:cursed) > 0 }
 
-pub fn Coins.size(self) -> Int { @counts.sum() }
+pub fn Coins.size(self) -> Int {
+  claim result
+    == @count(:two)
+      + @count(:three)
+      + @count(:five)
+      + @count(:seven)
+      + @count(:eleven)
+      + @count(:cursed)
+
+  @counts.sum()
+}
 
 pub fn Coins.value(self) -> Int {
   claim result

@@ -230,26 +230,8 @@ pub fn Fair.pass(edit self) {
 // fair.
 pub fn Fair.spend_night(edit self) -> Night {
   require @is_dusk() and not @is_over
-  spec before = old self
-  claim result.day == before.day and before.ledger.purse(result.holder).has_curse()
-  claim if before.day is 3 | 6 | 9 | 12 {
-    @ledger.is_after_jump(before.ledger) and result.home == @ledger.holder()
-  } else {
-    @ledger == before.ledger and result.home is none
-  }
-
-  claim every trader: Trader {
-    @score(trader)
-      == before.score(trader)
-        - (if result.holder == trader { 2 } else { 0 })
-        - (if result.home == trader { 5 } else { 0 })
-  }
-
-  claim if before.day == 12 { @is_over } else { @day == before.day + 1 and @turns_taken == 0 }
-
-  // The wares keep their prices, and nobody's winnings change.
-  claim @market == before.market
-  claim every trader: Trader { @tally(trader).won == before.tally(trader).won }
+  claim @is_after_night(old self, result)
+  claim @market == old @market
 
   var night = Night { day: @day, holder: @ledger.holder(), home: none }
   @tallies[Int(night.holder)].lost += toll
@@ -267,6 +249,29 @@ pub fn Fair.spend_night(edit self) -> Night {
   }
 
   night
+}
+
+// Says whether one night has passed since `before`, as `night` tells it. It leaves out the stalls.
+pub spec fn Fair.is_after_night(self, before: Fair, night: Night) -> Bool {
+  holder_is_named = night.day == before.day and before.ledger.purse(night.holder).has_curse()
+  coin_jumps_when_due = if before.day is 3 | 6 | 9 | 12 {
+    @ledger.is_after_jump(before.ledger) and night.home == @ledger.holder()
+  } else {
+    @ledger == before.ledger and night.home is none
+  }
+
+  only_the_coin_scores = every trader: Trader {
+    @tally(trader).won == before.tally(trader).won
+      and @score(trader)
+        == before.score(trader)
+          - (if night.holder == trader { 2 } else { 0 })
+          - (if night.home == trader { 5 } else { 0 })
+  }
+
+  holder_is_named
+    and coin_jumps_when_due
+    and only_the_coin_scores
+    and if before.day == 12 { @is_over } else { @day == before.day + 1 and @turns_taken == 0 }
 }
 
 pub fn Fair.restock(edit self, market: Market) {

@@ -23,6 +23,10 @@ pub type Refusal = own_stall | coins_not_held | too_little | no_change | wrong_c
 // Gives each trader their ordinary coins, and the cursed one to `first_owner` as well.
 pub fn Ledger.new(take purses: [Coins; trader_count], first_owner: Trader) -> Ledger {
   require purses.all(purse => not purse.has_curse())
+  claim result.record == [first_owner]
+  claim every trader: Trader, coin: Coin {
+    coin == :cursed or result.purse(trader).count(coin) == (old purses)[Int(trader)].count(coin)
+  }
 
   purses[Int(first_owner)] = purses[Int(first_owner)].plus(Coins.of([:cursed]))
   Ledger { purses, record: [first_owner] }

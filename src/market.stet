@@ -31,12 +31,21 @@ pub fn Market.of(lots: [(Ware, Size)]) -> Market {
 
 // Returns full stalls. Better wares tend to cost more, but there are bargains.
 pub fn Market.deliver(edit rng: Rng) -> Market {
+  claim result.is_full()
+
   var market = Market.of([])
   for ware in Ware.all {
     market.prices[Int(ware)] = 3 * ware.points - 4 + rng.below(5)
   }
 
   market
+}
+
+// Says whether every ware is for sale, at a price that suits its points.
+pub spec fn Market.is_full(self) -> Bool {
+  every ware: Ware {
+    @price(ware) is some(price) and (ware.points, price) is (2, 2..=6) | (3, 5..=9) | (4, 8..=12)
+  }
 }
 
 pub fn Market.price(self, ware: Ware) -> Size? { @prices[Int(ware)] }
