@@ -41,6 +41,42 @@ fn Game.play_day(edit self) {
 }
 
 fn Game.play_turn(edit self) {
+  require not @fair.is_dusk()
+
+  // Whoever chose it, the sale that's told of is one that the rules allow, and is the one that's
+  // made.
+  claim before view.sale(fair, offer, change) { fair == old @fair and fair.can_buy(offer, change) }
+  claim every view.sale(fair, offer, change) returned _ {
+    @fair.ledger.is_after_trade(fair.ledger, fair.tender(offer), change)
+  }
+
+  claim if view.sale never called { @fair.ledger == old @fair.ledger }
+
+  // The player's own moves are left to them.
+  claim player.choose_deal called == (old @fair.buyer() == old @human)
+  claim if succeeds {
+    after player.choose_deal(_) returned some(_) { view.sale called }
+  }
+
+  claim before view.sale(fair, offer, _) {
+    if fair.buyer() == old @human {
+      last player.choose_deal returned some(deal) and deal.offer == offer
+    }
+  }
+
+  claim before view.sale(_, offer, change) {
+    if offer.ware.seller == old @human {
+      last player.choose_change returned given and given == change
+    }
+  }
+
+  // Just one turn is taken, and a player who leaves has changed nothing.
+  claim if succeeds {
+    @fair.day == old @fair.day and @fair.turns_taken == old @fair.turns_taken + 1
+  } else {
+    @fair == old @fair
+  }
+
   chosen = if @fair.buyer() == @human {
     player.choose_deal(@fair)
   } else {

@@ -73,6 +73,14 @@ test "the player must make change, and chooses how" with scenarios {
   })
 }
 
+test "a seller's hint names one of the ways, and leaves the choice open" with scenarios {
+  with_game(() => {
+    lines = replies("pass\n".repeat(6) + "hint\n2\n")
+    expect lines.count(line => line is "Hint: give 2 3" | "Hint: give 5") == 1
+    expect lines.has("Osric buys Pip's candles (+3) for 5: pays 3 7 and gets 5 back.")
+  })
+}
+
 test "quitting, or the end of the input, leaves the fair" with scenarios {
   with_game(() => {
     expect replies("quit\npass\n") == [farewell]

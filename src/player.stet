@@ -18,6 +18,24 @@ pub type Left {}
 pub fn choose_deal(fair: Fair) -> Deal? {
   require not fair.is_dusk()
 
+  // Nothing is bought but what the player last asked for.
+  claim if succeeds and result is some(deal) {
+    fair.is_deal(deal) and last ask returned command and command == :buy(deal.offer)
+  }
+
+  // The turn is never given up for them, unless there's nothing that they could buy.
+  claim if succeeds and result is none { fair.is_stuck() or last ask returned :pass }
+  claim if fair.is_stuck() { succeeds and ask never called }
+
+  // They're only asked again if no offer so far could have been accepted.
+  claim before ask(_, _) {
+    every ask returned command {
+      if command is :buy(offer) {
+        every change: Coins { not fair.can_buy(offer, change) }
+      }
+    }
+  }
+
   if fair.deals().is_empty() { return none }
   loop {
     match ask(fair, "Your move? (buy WARE COINS, ways, hint, pass, help)") {
@@ -33,6 +51,10 @@ pub fn choose_deal(fair: Fair) -> Deal? {
 // Returns the deal, or says why the offer is refused.
 fn propose(fair: Fair, offer: Offer) -> Deal? {
   require not fair.is_dusk()
+  claim match result {
+    some(deal) => deal.offer == offer and fair.is_deal(deal)
+    none => every change: Coins { not fair.can_buy(offer, change) }
+  }
 
   tender = fair.tender(offer) catch SoldOut(_) {
     Console.print("{offer.ware.seller.title} has sold out of {offer.ware}.")
@@ -50,6 +72,10 @@ fn propose(fair: Fair, offer: Offer) -> Deal? {
 // Returns the change that the player gives as a seller. They're only asked if there's a choice.
 pub fn choose_change(fair: Fair, deal: Deal) -> Coins {
   require not fair.is_dusk()
+  claim if succeeds { deal.changes.has(result) }
+  claim if succeeds and deal.changes.size > 1 {
+    last ask returned :pick(number) and deal.changes.get(number - 1) == result
+  }
 
   if deal.changes is [only] { return only }
   view.print(view.change_menu(fair, deal))

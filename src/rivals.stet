@@ -15,12 +15,17 @@ const point = 100
 
 // Returns the buyer's best deal, or none if they do best to pass.
 pub fn choose_deal(fair: Fair, skill: Skill) -> Deal? {
+  require not fair.is_dusk()
+  claim if result is some(deal) { fair.is_deal(deal) }
+
   sale = try best_sale(fair, skill.foresight)
   fair.deals().first_where(deal => deal.offer == sale.offer) else panic("a sale comes from a deal")
 }
 
 // Returns the change that the seller does best to give.
 pub fn choose_change(fair: Fair, deal: Deal, skill: Skill) -> Coins {
+  claim deal.changes.has(result)
+
   settle(fair, deal, skill.foresight).change
 }
 
@@ -40,6 +45,8 @@ fn best_sale(fair: Fair, foresight: Size) -> Sale? {
 
 // Works out which change the seller would give, since they choose it for their own good.
 fn settle(fair: Fair, deal: Deal, foresight: Size) -> Sale {
+  claim deal.changes.has(result.change)
+
   futures = deal.changes.map(change => play_on(after_sale(fair, deal.offer, change), foresight))
   chosen = futures.find_max_by(future => lead(future, deal.offer.ware.seller))
     else panic("a deal has some change, if only none")

@@ -186,6 +186,12 @@ pub fn change_menu(fair: Fair, deal: Deal) -> List<Text> {
 
 pub fn pass(fair: Fair) -> Text {
   require not fair.is_dusk()
+  claim result
+    == if fair.is_stuck() {
+      "{fair.buyer().title} can't buy anything."
+    } else {
+      "{fair.buyer().title} passes."
+    }
 
   "{fair.buyer().title} {if fair.deals().is_empty() { "can't buy anything" } else { "passes" }}."
 }
