@@ -1,8 +1,9 @@
 #!/usr/bin/env python3
 """Plays the built game through pipes, and checks what it prints against books kept here.
 
-The books follow the rules in README.md and share nothing with the program. The player makes random
-offers, most of which must be refused. Some fairs are only watched.
+The books follow the rules in README.md and share nothing with the program. The player asks
+for the ways to pay at each turn, and makes random offers, most of which must be refused. Some fairs
+are only watched.
 """
 import os
 import random
@@ -11,6 +12,7 @@ import signal
 import subprocess
 from collections import Counter
 from copy import deepcopy
+from functools import partial
 from itertools import combinations
 
 CURSED = 13
@@ -38,6 +40,18 @@ def handfuls(purse):
     return {part for size in range(len(held) + 1) for part in combinations(held, size)}
 
 
+def ways_to_make(purse, amount):
+    return {handful for handful in handfuls(purse) if sum(handful) == amount}
+
+
+def faces(handful):
+    return " ".join("13*" if coin == CURSED else str(coin) for coin in sorted(handful))
+
+
+def cells(row):
+    return re.split(r"  +", row.strip())
+
+
 def offers(buyer, purses, prices):
     """Yields each ware and payment that the buyer can afford, with the ways to change it."""
     payments = sorted(handfuls(purses[buyer]))
@@ -56,6 +70,8 @@ class Audit:
         self.prices, self.sold = {}, set()  # since the last delivery
         self.day, self.expected = 0, None
         self.waiting, self.passes, self.rows = [], [], 0  # today
+        self.questions, self.reply, self.judge_reply = [], [], None
+        self.menu, self.chosen_change = [], None
 
     def order(self):
         seats = list(STALLS)
@@ -77,6 +93,7 @@ class Audit:
         self.day += 1
         assert returns == ["TONIGHT", f"on night {self.day + 2}", "tomorrow night"][self.day % 3]
         self.waiting = self.order()
+        self.plan_questions()
 
     def board_row(self, arrow, name, score, purse, stall):
         if name not in self.purses:
@@ -112,6 +129,11 @@ class Audit:
         assert not payment - self.purses[buyer] and not change - self.purses[seller]
         assert buyer != seller == SELLER[ware] and ware not in self.sold
         self.see_price(ware, points, price)
+        if self.chosen_change is not None:
+            assert seller == "Pip" and change == self.chosen_change
+        elif seller == "Pip" and not self.is_watching:
+            assert len(ways_to_make(self.purses[seller], value(change))) == 1
+        self.chosen_change = None
         self.sold.add(ware)
         self.purses[buyer] += change
         self.purses[buyer] -= payment
@@ -135,21 +157,111 @@ class Audit:
             self.prices, self.sold = {}, set()
             self.expected = f"and bites {home} (-5)!"
 
+    def pips_offers(self):
+        return list(offers("Pip", self.purses, self.for_sale(self.sold)))
+
+    def judge_ways(self, only, lines):
+        expected = []
+        for ware, payment, changes in self.pips_offers():
+            if changes and only in (None, ware):
+                cursed = [CURSED in change for change in changes]
+                warning = (
+                    [f"curses {SELLER[ware]}"] if CURSED in payment
+                    else ["drags the coin out"] if all(cursed)
+                    else ["risks the coin"] * any(cursed)
+                )
+                back = ["exact"] if changes == {()} else sorted(map(faces, changes))
+                command = f"buy {ware} {faces(payment)}"
+                expected.append([command, f"+{POINTS[ware]}", back, *warning])
+                self.seen["way of more than 5 coins"] += len(payment) > 5
+        if not expected:
+            assert lines == ["You have no way to buy that."]
+            return
+        listed = [cells(line) for line in lines]
+        for row in listed:
+            row[2] = sorted(row[2].removeprefix("get ").split(" or "))
+        assert sorted(listed) == sorted(expected), f"ways {only or ''}"
+
+    def judge_hint(self, lines):
+        moves = [f"buy {ware} {faces(paid)}" for ware, paid, works in self.pips_offers() if works]
+        assert lines in [[f"Hint: {move}"] for move in moves + ["pass"]]
+
+    def judge_record(self, lines):
+        assert lines == [self.record_line(len(self.record))]
+
+    def record_line(self, links):
+        owners = list(self.record)
+        home = max(len(owners) - 3, 0)
+        owners[home] = f"[{owners[home]}]"
+        shown = ["..."] * (len(owners) > links) + owners[-links:]
+        return f"Record: {' > '.join(shown)}*   (home: {self.record[home]})"
+
+    def wild_offer(self):
+        """Draws any offer, and returns it if it must fail before change is counted."""
+        ware = self.dice.choice(list(SELLER))
+        payment = Counter(self.dice.choices([2, 3, 5, 7, 11, CURSED], k=self.dice.randint(1, 2)))
+        if ware in self.sold:
+            self.expected = f"{SELLER[ware]} has sold out of {ware}."
+        elif SELLER[ware] == "Pip":
+            self.expected = "You can't buy from your own stall."
+        elif payment - self.purses["Pip"]:
+            self.expected = "You don't have those coins."
+        elif value(payment) < self.prices[ware]:
+            self.expected = f"That comes to {value(payment)}, and the price is {self.prices[ware]}."
+        else:
+            return None
+        return f"buy {ware} {faces(payment.elements())}"
+
     def move(self):
         assert self.waiting[0] == "Pip"
-        affordable = list(offers("Pip", self.purses, self.for_sale(self.sold)))
+        affordable = self.pips_offers()
         assert any(changes for *_, changes in affordable)
+        if self.questions:
+            question, self.judge_reply = self.questions.pop()
+            return question
+        if self.dice.random() < 0.2 and (offer := self.wild_offer()):
+            return offer
         if self.dice.random() < 0.05:
             self.expected = "Pip passes."
             return "pass"
         ware, payment, works = self.dice.choice(affordable)
         seller = SELLER[ware]
-        self.expected = f"Pip buys {seller}'s {ware}" if works else f"{seller} can't make"
+        bought = f"Pip buys {seller}'s {ware} (+{POINTS[ware]}) for {self.prices[ware]}"
+        self.expected = f"{bought}: pays {faces(payment)} " if works else f"{seller} can't make"
         self.seen["bought" if works else "refused"] += 1
         return f"buy {ware} {' '.join(map(str, payment))}"
 
+    def plan_questions(self):
+        ware = self.dice.choice(list(SELLER))
+        self.questions = [
+            ("ways", partial(self.judge_ways, None)),
+            (f"ways {ware}", partial(self.judge_ways, ware)),
+            ("hint", self.judge_hint),
+            ("record", self.judge_record),
+        ]
+
+    def choose_change(self, count):
+        (paid, ware, owed), *rows = self.menu
+        purse = self.purses["Pip"]
+        self.see_price(ware, POINTS[ware], value(coins(paid)) - int(owed))
+        assert [int(number) for number, *_ in rows] == list(range(1, count + 1)) and count > 1
+        ways = ways_to_make(purse, int(owed))
+        assert sorted(give for _, give, _ in rows) == sorted(map(faces, ways))
+        assert all(coins(left) == purse - coins(give) + coins(paid) for _, give, left in rows)
+        number, give, _ = self.dice.choice(rows)
+        self.expected = f"Pip's {ware} "
+        self.chosen_change = coins(give)
+        self.seen["chose change"] += 1
+        return number
+
     def read(self, line):
         """Checks one line, and returns the answer if it's a prompt."""
+        if self.judge_reply:
+            if not line.startswith("Your move?"):
+                self.reply.append(line)
+                return None
+            self.judge_reply(self.reply)
+            self.reply, self.judge_reply = [], None
         was_expected = self.expected is not None
         if was_expected:
             assert self.expected in line
@@ -163,9 +275,8 @@ class Audit:
             assert int(found[2]) + int(found[3]) == int(found[4]) == self.scores[found[1]]
         elif found := re.fullmatch(r"([> ]) (\w+) +(-?\d+)  (.+?)  +(.+)", line):
             self.board_row(*found.groups())
-        elif found := re.fullmatch(r"Record: (.+)\*   \(home: (\w+)\)", line):
-            assert re.findall(r"\w+", found[1]) == self.record[-6:]
-            assert found[2] == self.record[-3:][0]
+        elif line.startswith("Record:"):
+            assert line == self.record_line(6)
         elif found := re.fullmatch(
             r"(\w+) buys (\w+)'s (\w+) \(\+(\d)\) for (\d+): pays (.+) (?:exactly|and gets (.+) back)\.",
             line,
@@ -174,7 +285,7 @@ class Audit:
         elif found := re.fullmatch(r"(\w+) (passes|can't buy anything)\.", line):
             assert found[0] != "Pip passes." or was_expected or self.is_watching
             self.no_sale(*found.groups())
-        elif found := re.fullmatch(r"Night (\d+): the coin whispers in (\w+)'s purse \(-2\)\.", line):
+        elif found := re.match(r"Night (\d+): the coin whispers in (\w+)'s purse \(-2\)", line):
             self.night(*found.groups())
         elif found := re.fullmatch(r"(.+) (wins the fair|share the win)!", line):
             best = max(self.scores.values())
@@ -183,9 +294,12 @@ class Audit:
             self.seen["finished"] += 1
         elif line.startswith("Your move?"):
             return self.move()
+        elif found := re.match(r"\w+ pays (.+) for your (\w+), and you owe (\d+) in change", line):
+            self.menu = [found.groups()]
+        elif found := re.fullmatch(r" +(\d+)\) +give (.+?) +leaving you (.+)", line):
+            self.menu.append(found.groups())
         elif found := re.match(r"Which change\? .* (\d+)\)", line):
-            self.seen["chose change"] += 1
-            return str(self.dice.randint(1, int(found[1])))
+            return self.choose_change(int(found[1]))
 
 
 def play(seed, is_watching, seen):
@@ -210,5 +324,6 @@ for seed in range(120):
 print(dict(seen))
 assert seen["finished"] == 120
 assert all(seen[event] for event in ["bought", "refused", "forced", "dragged", "chose change"])
+assert seen["way of more than 5 coins"]
 for name in STALLS:
     assert all(seen[f"{name} {event}"] for event in ["first owner", "passes", "can't buy anything"])
