@@ -13,6 +13,16 @@ test "the computer traders play all twelve days, the same way for the same seed"
   })
 }
 
+test "each new fair has a number of its own, which plays it again" with scenarios {
+  with_game(() => {
+    run = run_command("--easy --watch")
+    title = run.stdout.lines()[0]
+    number = title.trim_prefix("THE COIN THAT COMES BACK (fair ").trim_suffix(")")
+    expect run_command("--easy --watch --seed {number}") == run
+    expect run_command("--easy --watch").stdout.lines()[0] != title
+  })
+}
+
 test "a bad option is refused" with scenarios {
   with_game(() => { expect run_command("--seed many").exit_code == 2 })
 }

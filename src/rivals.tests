@@ -39,6 +39,12 @@ test "a trader with nothing to buy passes" (skill: Skill) {
   expect choose_offer(fair_with([[:two], [], [], []], :mab, [(:figs, 5)]), skill) is none
 }
 
+test "a trader finds the one payment that works, though it takes eight coins" (skill: Skill) {
+  twos = List.filled(8, Coin.two)
+  fair = fair_with([twos, [:eleven], [], []], :wren, [(:honey, 5)])
+  expect choose_offer(fair, skill) == offer(:honey, twos)
+}
+
 test "a trader takes the better ware at the same price" (skill: Skill) {
   var fair = fair_with([[:five], [], [], []], :wren, [(:eggs, 5), (:honey, 5)])
   fair.wait_for(2, :pip)
