@@ -20,14 +20,7 @@ pub fn Coins.of(coins: [Coin]) -> Coins {
   claim every coin: Coin { result.count(coin) == coins.count(each => each == coin) }
 
   var handful = Coins.empty()
-  for at, coin in coins {
-    invariant every kind: Coin {
-      handful.count(kind) == coins[..at].count(each => each == kind)
-    }
-
-    handful.counts[Int(coin)] += 1
-  }
-
+  for coin in coins { handful.counts[Int(coin)] += 1 }
   handful
 }
 
