@@ -37,20 +37,51 @@ a purse of the coins that the holder needs as change. And when the coin is about
 you, overpay its holder to *drag* it out, so that it goes home to someone else.
 
 ## What's proved
+These hold for purses of any size.
+
 - In every sale, the payment minus the change is the ware's price. The buyer held the payment and
   the seller held the change, and no other coin moves.
 - A payment that the buyer holds, and that's enough, is refused at a rival's stall for lack of change
   exactly when no combination of the seller's coins makes it. A refused sale changes nothing.
+- The list of deals, which `ways` and the computer traders use, has every payment that would buy
+  something, with every way to change it, and nothing else. A trader who doesn't buy is said to be
+  unable to exactly when no purchase is possible.
+- On your turn you're asked for a move unless you can't buy anything. The first offer of yours that
+  can be accepted is the sale that's made, and your turn isn't given up unless you pass. As a
+  seller, you give the change that you picked.
+- Whatever deal and change a trader chooses, the rules allow that sale.
 - No sale or jump makes or loses a coin. There is always exactly one cursed coin, and the record
   ends with its holder.
 - The record gains a name when a sale moves the coin. On nights 3, 6, 9 and 12, and no others, the
   coin goes two owners back, or to the first if there aren't two.
-- A purchase scores the ware's points for its buyer alone. A night takes 2 points from the holder,
-  5 from the owner that the coin returns to, if it does, and nothing else.
+- A purchase scores the ware's points for its buyer alone, sells that ware out and ends the turn.
+  The other wares, their prices and the day stay as they were.
+- A night takes 2 points from the holder, 5 from the owner that the coin returns to, if it does, and
+  nothing else. After nights 3, 6 and 9 the stalls are full again, and any other night leaves the
+  wares and their prices alone.
+- Each trader has one turn a day, in the order of their seats. Pip opens day 1, and each day opens
+  one seat further round.
+- Everyone starts with no points, and three or four ordinary coins worth 21. A full stall's wares of
+  2, 3 and 4 points cost 2–6, 5–9 and 8–12.
 - The winners are exactly the traders with the best score.
 
+The proofs start from a command that has been read, and stop before anything is printed. They take
+the table of wares, with their sellers and points, as given. They don't say that the program never
+panics, or that a fair ends.
+
+## What's checked as it runs
+Nobody moves after the day's last turn, and no night comes before it or after the fair's end. Each
+sale that a computer trader imagines is one that the rules allow. A slip there would stop the game.
+
 ## What's only tested
-- The list of all possible deals, which `ways`, the computer traders and "can't buy anything" use.
-- The order of play, the opening purses, the deliveries, and how well the computer traders play.
-- Reading your commands, and printing what happened. test/audit.py plays 100 fairs through the
-  built program, and checks the sales, refusals, boards and nights against books of its own.
+- Reading your commands, and printing what happened, including `ways`, `hint` and why an offer was
+  refused.
+- That no deal or way to make change is listed twice.
+- The draws: that the opening purses differ, that any trader may get any of them, that each is the
+  coin's first owner about a quarter of the time, and that every price comes up.
+- Which deal and change a computer trader prefers, and when it chooses to pass.
+- The loop that strings the turns and nights into a fair, and the options.
+
+test/audit.py plays 100 fairs through the built program and watches 20 more. It keeps books of its
+own, and checks against them the order of turns, every trader's sales and passes, the refusals, the
+boards and the nights, and what `ways`, `hint`, `record` and the menu of change print.
