@@ -59,6 +59,13 @@ test "all else being equal, a trader shops with someone who's hard up" {
   expect choose_offer(poor_osric, :easy) == offer(:ink, [:five])
 }
 
+test "on the last turn, a trader takes the better ware, however poor a rival is" (skill: Skill) {
+  lots: List<(Ware, Size)> = [(:figs, 8), (:lantern, 8)]
+  var fair = fair_with([[:eleven, :eleven], [], [:three, :five], []], :wren, lots)
+  fair.wait_for(last_day, :osric)
+  expect choose_offer(fair, skill) == offer(:lantern, [:three, :five])
+}
+
 test "a trader drags the coin out, so that it comes home to someone else" (skill: Skill) {
   var fair = fair_with([[], [:five, :eleven], [], []], :mab, [(:nails, 13), (:ribbon, 13)])
   fair.wait_for(2, :mab)
