@@ -89,6 +89,67 @@ test "a sharp trader strips the purse that could have changed the coin" {
   expect choose_offer(fair, :sharp) == offer(:ink, [:eleven])
 }
 
+type Purse = List<Coin> where it.size <= 4
+
+fn ordinary(coins: [Coin]) -> List<Coin> { coins.filter(coin => coin != :cursed) }
+
+// Makes the last day's first three purchases at random, so that the coin may have a record.
+fn before_last_turn(held: [Purse; 4], cursed: Trader, edit rng: random.Rng) -> Fair {
+  purses = [ordinary(held[0]), ordinary(held[1]), ordinary(held[2]), ordinary(held[3])]
+  var fair = fair_with(purses, cursed, [])
+  fair.restock(Market.deliver(edit rng))
+  fair.wait_for(last_day, :wren)
+  while fair.buyer() != :osric {
+    deals = fair.deals()
+    if rng.choice(deals) is some(deal) {
+      fair.buy(deal.offer, deal.changes[rng.below(deal.changes.size)])
+    } else {
+      fair.pass()
+    }
+  }
+
+  fair
+}
+
+// Returns the fair as it ends, after one last sale or a pass.
+fn ending(take fair: Fair, deal: Deal?, skill: Skill) -> Fair {
+  if deal is some(made) {
+    fair.buy(made.offer, choose_change(fair, made, skill))
+  } else {
+    fair.pass()
+  }
+
+  _ = fair.spend_night()
+  fair
+}
+
+// Says whether some score is better for the trader here than in `other`, and none is worse.
+fn Fair.is_better_for(self, trader: Trader, other: Fair) -> Bool {
+  gains =
+    Trader.all.map(each => (@score(each) - other.score(each)) * if each == trader { 1 } else { -1 })
+  gains.all(gain => gain >= 0) and gains.any(gain => gain > 0)
+}
+
+test "on the last turn, neither buyer nor seller misses a plainly better ending" (
+  held: [Purse; 4],
+  cursed: Trader,
+  seed: u32,
+  skill: Skill,
+) {
+  var rng = random.new(seed)
+  fair = before_last_turn(held, cursed, edit rng)
+  chosen = ending(fair, choose_deal(fair, skill), skill)
+  expect not ending(fair, none, skill).is_better_for(fair.buyer(), chosen)
+  for deal in fair.deals() {
+    sold = ending(fair, deal, skill)
+    expect not sold.is_better_for(fair.buyer(), chosen)
+    for change in deal.changes {
+      forced = ending(fair, Deal { ..deal, changes: [change] }, skill)
+      expect not forced.is_better_for(deal.offer.ware.seller, sold)
+    }
+  }
+}
+
 // Plays a whole fair in which one trader is sharp and the rest are easy.
 fn sharp_trader_wins(seed: Int, sharp: Trader) -> Bool {
   var rng = random.new(seed)
