@@ -29,5 +29,6 @@
 - A trader can be in the record many times, so the coin's home may be its holder. It still bites.
 - The last night has its toll and its return. Scores can go below zero, and a tie is shared.
 - The computer traders see only what the player sees. They favor the stall of anyone with less than
-  10 in their purse, so that a poor player is seldom left with nothing to do.
+  10 in their purse and a turn left to spend it in, so that a poor player is less often left with
+  nothing to do. On the fair's last turn, only the final scores sway them.
 - `quit`, or the end of the input, leaves the fair with exit code 0. Nothing is saved.

@@ -102,17 +102,20 @@ fn prospects(fair: Fair, trader: Trader) -> Int {
   point * fair.score(trader) - curse_risk(fair, trader)
 }
 
-// Traders like to shop with someone who's hard up. Without this they starve the leader of custom,
-// and a player who does well sits out for days with an empty purse.
-fn pity(fair: Fair, trader: Trader) -> Int { 60 * max(10 - fair.ledger.purse(trader).value(), 0) }
+// Traders like to shop with someone who's hard up, and has a turn left to spend the money in.
+// Without this they starve the leader of custom, and a player who does well sits out for days with
+// an empty purse.
+fn pity(fair: Fair, trader: Trader) -> Int {
+  if turns_left(fair, trader) == 0 { return 0 }
+  60 * max(10 - fair.ledger.purse(trader).value(), 0)
+}
 
 // Money scores nothing, so it matters less to the rich, and less as the fair runs out.
 fn purse_worth(fair: Fair, trader: Trader) -> Int {
   purse = fair.ledger.purse(trader)
-  turns_left = last_day - fair.day + if has_turn_today(fair, trader) { 1 } else { 0 }
   money = purse.value()
   worth = 5 * money + 10 * min(money, 24) + 10 * min(money, 12) + 10 * min(purse.size(), 5)
-  worth * min(turns_left, 3) / 3
+  worth * min(turns_left(fair, trader), 3) / 3
 }
 
 // Guesses what the coin will cost tonight, and at its next return.
@@ -128,6 +131,10 @@ fn curse_risk(fair: Fair, trader: Trader) -> Int {
   }
 
   risk
+}
+
+fn turns_left(fair: Fair, trader: Trader) -> Int {
+  last_day - fair.day + if has_turn_today(fair, trader) { 1 } else { 0 }
 }
 
 fn has_turn_today(fair: Fair, trader: Trader) -> Bool {
