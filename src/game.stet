@@ -70,6 +70,30 @@ fn Game.play_turn(edit self) {
     }
   }
 
+  // They only make change for their own wares, and have every way to choose from.
+  claim before player.choose_change(fair, deal) {
+    fair == old @fair and fair.is_deal(deal) and deal.offer.ware.seller == old @human
+  }
+
+  claim if fails { player.choose_deal failed _ or player.choose_change failed _ }
+
+  // The computer's moves are its own too, and are chosen with the skill that the game was given.
+  claim before view.sale(fair, offer, _) {
+    if fair.buyer() != old @human {
+      last rivals.choose_deal(_, skill) returned some(deal)
+        and skill == old @skill
+        and deal.offer == offer
+    }
+  }
+
+  claim before view.sale(_, offer, change) {
+    if offer.ware.seller != old @human {
+      last rivals.choose_change(_, _, skill) returned given
+        and skill == old @skill
+        and given == change
+    }
+  }
+
   // Just one turn is taken, and a player who leaves has changed nothing.
   claim if succeeds {
     @fair.day == old @fair.day and @fair.turns_taken == old @fair.turns_taken + 1

@@ -27,14 +27,19 @@ pub fn choose_deal(fair: Fair) -> Deal? {
   claim if succeeds and result is none { fair.is_stuck() or last ask returned :pass }
   claim if fair.is_stuck() { succeeds and ask never called }
 
-  // They're only asked again if no offer so far could have been accepted.
+  // They're only asked again if they haven't passed, and no offer so far could have been accepted.
   claim before ask(_, _) {
     every ask returned command {
       if command is :buy(offer) {
         every change: Coins { not fair.can_buy(offer, change) }
+      } else {
+        command != :pass
       }
     }
   }
+
+  // No move of theirs ends the game. Only leaving at the prompt does.
+  claim if fails { ask failed _ }
 
   if fair.deals().is_empty() { return none }
   loop {
@@ -76,6 +81,15 @@ pub fn choose_change(fair: Fair, deal: Deal) -> Coins {
   claim if succeeds and deal.changes.size > 1 {
     last ask returned :pick(number) and deal.changes.get(number - 1) == result
   }
+
+  // Every way on the menu can be picked, at the first try.
+  claim before ask(_, _) {
+    deal.changes.size != 1 and every ask returned command {
+      if command is :pick(number) { deal.changes.get(number - 1) is none }
+    }
+  }
+
+  claim if fails { ask failed _ }
 
   if deal.changes is [only] { return only }
   view.print(view.change_menu(fair, deal))
