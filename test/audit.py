@@ -72,6 +72,7 @@ class Audit:
         self.waiting, self.passes, self.rows = [], [], 0  # today
         self.questions, self.reply, self.judge_reply = [], [], None
         self.menu, self.chosen_change = [], None
+        self.won, self.standings = Counter(), []
 
     def order(self):
         seats = list(STALLS)
@@ -141,6 +142,11 @@ class Audit:
         self.purses[seller] -= change
         self.record += [seller] * payment[CURSED] + [buyer] * change[CURSED]
         self.scores[buyer] += int(points)
+        self.won[buyer] += int(points)
+        if payment[CURSED]:
+            self.expected = f"  * {buyer} forces the cursed coin on {seller}!"
+        elif change[CURSED]:
+            self.expected = f"  * The cursed coin comes out in {buyer}'s change!"
         self.seen.update(forced=payment[CURSED], dragged=change[CURSED])
 
     def night(self, day, holder):
@@ -155,7 +161,20 @@ class Audit:
             self.purses[home] += Counter([CURSED])
             self.scores[home] -= 5
             self.prices, self.sold = {}, set()
-            self.expected = f"and bites {home} (-5)!"
+            route = "finds it's already home" if home == holder else "rolls home in the dark"
+            self.expected = f"  * It {route}, and bites {home} (-5)!"
+
+    def result_row(self, name, wares, curse, score):
+        assert int(wares) == self.won[name]
+        assert int(wares) + int(curse) == int(score) == self.scores[name]
+        self.standings.append(name)
+
+    def verdict(self, winners):
+        assert self.day == 12
+        assert self.standings == sorted(STALLS, key=lambda name: -self.scores[name])
+        best = max(self.scores.values())
+        assert set(winners.split(" and ")) == {n for n in self.purses if self.scores[n] == best}
+        self.seen["finished"] += 1
 
     def pips_offers(self):
         return list(offers("Pip", self.purses, self.for_sale(self.sold)))
@@ -267,12 +286,12 @@ class Audit:
             assert self.expected in line
             self.expected = None
         else:
-            assert "and bites" not in line or self.day == 0
+            assert not re.search("and bites|cursed coin", line) or self.day == 0
         line = line.replace(" (you)", "")
         if found := re.fullmatch(r"=== Day (\d+) of 12\. The coin returns (.+)\. ===", line):
             self.dawn(*found.groups())
         elif found := re.fullmatch(r"  (\w+) +(\d+) +(-?\d+) +(-?\d+)", line):
-            assert int(found[2]) + int(found[3]) == int(found[4]) == self.scores[found[1]]
+            self.result_row(*found.groups())
         elif found := re.fullmatch(r"([> ]) (\w+) +(-?\d+)  (.+?)  +(.+)", line):
             self.board_row(*found.groups())
         elif line.startswith("Record:"):
@@ -288,10 +307,7 @@ class Audit:
         elif found := re.match(r"Night (\d+): the coin whispers in (\w+)'s purse \(-2\)", line):
             self.night(*found.groups())
         elif found := re.fullmatch(r"(.+) (wins the fair|share the win)!", line):
-            best = max(self.scores.values())
-            assert set(found[1].split(" and ")) == {n for n in self.purses if self.scores[n] == best}
-            assert self.day == 12
-            self.seen["finished"] += 1
+            self.verdict(found[1])
         elif line.startswith("Your move?"):
             return self.move()
         elif found := re.match(r"\w+ pays (.+) for your (\w+), and you owe (\d+) in change", line):
