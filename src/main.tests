@@ -109,3 +109,24 @@ test "asking questions doesn't change the game, and a hint can be typed as it is
     expect asked.last_items(played.size) == played
   })
 }
+
+test "look shows the board again" with scenarios {
+  with_game(() => {
+    lines = run_command("--seed 1").stdout.lines().map(line => "{line}")
+    top = lines.find_where(line => line.contains("Score  Purse")) else panic("no board")
+    expect replies("look\n") == lines[top..top + 6] + [farewell]
+  })
+}
+
+test "the traders are sharp unless --easy is given, and a hint always is" with scenarios {
+  with_game(() => {
+    // Pip opens fair 2, where looking ahead changes the first move.
+    sharp = run_command("--seed 2 --watch").stdout
+    easy = run_command("--seed 2 --watch --easy").stdout
+    expect sharp.lines()[11].starts_with("Pip buys Wren's mask (+4) for 11: pays 5 5 11 ")
+    expect easy.lines()[11] == "Pip buys Wren's dice (+3) for 5: pays 5 exactly."
+    for options in ["--seed 2", "--seed 2 --easy"] {
+      expect run_command(options, input: "hint\n").stdout.contains("Hint: buy mask 5 5 11\n")
+    }
+  })
+}
