@@ -34,7 +34,8 @@ and `quit`.
 
 Three tricks are worth knowing. *Force* the coin on someone who has already had their turn. *Strip*
 a purse of the coins that the holder needs as change. And when the coin is about to come home to
-you, overpay its holder to *drag* it out, so that it goes home to someone else.
+you, overpay its holder to *drag* it out, so that it goes home to someone else. That only works if
+two names follow yours in the record: with just one, its home is still you.
 
 ## What's proved
 These hold for purses of any size.
