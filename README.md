@@ -48,9 +48,10 @@ These hold for purses of any size.
   something, with every way to change it, and nothing else. A trader who doesn't buy is said to be
   unable to exactly when no purchase is possible.
 - On your turn you're asked for a move unless you can't buy anything. The first offer of yours that
-  can be accepted is the sale that's made, and your turn isn't given up unless you pass. As a
-  seller, you give the change that you picked.
-- Whatever deal and change a trader chooses, the rules allow that sale.
+  can be accepted is the sale that's made, and your turn is given up only if you pass, and then at
+  once. As a seller, you may pick any way to make the change, and that's the change you give.
+- The sale that a computer trader makes is the one that it chose, with the seller's choice of change.
+  Whatever deal and change a trader chooses, the rules allow that sale.
 - No sale or jump makes or loses a coin. There is always exactly one cursed coin, and the record
   ends with its holder.
 - The record gains a name when a sale moves the coin. On nights 3, 6, 9 and 12, and no others, the
@@ -80,9 +81,11 @@ sale that a computer trader imagines is one that the rules allow. A slip there w
 - That no deal or way to make change is listed twice.
 - The draws: that the opening purses differ, that any trader may get any of them, that each is the
   coin's first owner about a quarter of the time, and that every price comes up.
-- Which deal and change a computer trader prefers, and when it chooses to pass.
+- Which deal and change a computer trader prefers, and when it chooses to pass. On the fair's last
+  turn, it's tested never to miss an ending that's better for it and no better for any rival.
 - The loop that strings the turns and nights into a fair, and the options.
 
 test/audit.py plays 100 fairs through the built program and watches 20 more. It keeps books of its
 own, and checks against them the order of turns, every trader's sales and passes, the refusals, the
-boards and the nights, and what `ways`, `hint`, `record` and the menu of change print.
+boards, the nights and the results, and what `ways`, `record` and the menu of change print. Of a
+`hint`, it checks only that the move is allowed.
