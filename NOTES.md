@@ -1,23 +1,7 @@
 # Notes
 
 ## Open questions about the spec
-- **May a seller hand part of the payment back as change?** We say no. The payment lies on the
-  counter while the seller makes change from their own purse, so "no combination works" means no
-  combination of the seller's coins. Otherwise an overpayment could seldom strip a purse. So in fair
-  1, `buy figs 7 3` is refused though the figs cost 7. Leaving out the spare coin always works.
-- **Who chooses, when the change can be made in several ways?** We let the seller choose.
-- **How far back does the coin jump?** We say two owners, every third night, or to its first owner
-  if the record is shorter than that.
-- **May the coin "return" to the trader who holds it?** We say yes, and it still bites. A trader can
-  be in the record many times, so about three returns in ten don't move it. It could instead go
-  back to the nearest earlier owner who isn't its holder.
-- **Should the computer traders play to win, or for the widest lead?** We say the lead, over all
-  their rivals. So in about one fair in 160, the last to move misses a sure win or share of one, as
-  Osric does in `--watch --seed 2755`. They could instead put winning first on the last day.
-- **Should a trader with no money get any help?** We give none but the rivals' custom. A player who
-  follows the hints has nothing to buy on about one turn in ten, and can sit out most of a fair.
-- **Should a seller be able to name the coins of their change?** We take only the menu's number,
-  though the hint there names coins, as in "give 2 3".
+None. The owner has settled the earlier ones, all as built.
 
 ## Rules that must always hold
 1. I pay exactly the price: my payment minus my change is what the ware costs.
@@ -27,6 +11,12 @@
 5. The coin goes back to the owner that the public record points to, and only on a return night.
 6. I gain points only by buying, and lose them only to the coin.
 7. A refused or mistyped move costs me nothing, not even my turn.
+8. A swap leaves every purse's worth, every score and every stall as it was. Only the coins handed
+   over and given back move, their givers really held them, and no value appears on both sides.
+9. A swap of coins that I hold, with a rival, is refused only when no combination of their other
+   coins makes the sum.
+10. `ways` shows every possible swap and no other, and the home that it names is where the record
+    then points.
 
 ## Other rules that a player would notice
 - Each day opens one seat further round the square, so each trader has the last turn before one return.
@@ -34,10 +24,23 @@
   its first owner is drawn at random.
 - A stall gets one each of three wares, worth 2, 3 and 4 points, and priced 2–6, 5–9 and 8–12. A
   delivery replaces what was left.
-- Nobody may buy from their own stall. Anyone may pass, and a player with no possible purchase passes
-  without being asked.
-- The player is asked about change only when there's more than one way to make it.
+- Nobody may buy from their own stall, or swap with themselves. Anyone may pass, and a player who can
+  neither buy nor swap passes without being asked. Only then is a trader told of as "can't buy or swap".
+- A payment can't be handed back as change, so in fair 1 `buy figs 7 3` is refused though the figs
+  cost 7.
+- A swap is refused for the first of these that applies: it's with yourself, you don't hold the coins,
+  or the rival can't make the sum. A missing or unknown name gets one line on how to type a swap.
+- The player is asked about change, for a sale or a swap, only when there's more than one way to make
+  it. They answer with the menu's number, though the hint there names coins.
+- After a sale or a swap, a purse is told of as stripped if it gave all its coins, and got fewer.
+- `ways` lists the swaps after the purchases, by rival (Mab, Osric, Wren) and then by the worth handed
+  over. `ways pip`, or `swap pip` with no coins, says that you have no way to swap with Pip.
+- The coin may "return" to the trader who holds it, and still bites. The penniless get no handouts.
 - The last night has its toll and its return. Scores can go below zero, and a tie is shared.
+- The computer traders, easy or sharp, swap with anyone when they judge that best, but not if passing
+  is as good. They give back what suits them, and those who look ahead reckon with others' swaps.
+- A watched fair takes under a second. A seed fixes the opening purses and the prices.
+- The computer traders play for the widest lead over all their rivals, even where that misses a win.
 - The computer traders see only what the player sees. They favor the stall of anyone with less than
   10 in their purse and a turn left to spend it in, so that a poor player is less often left with
   nothing to do. On the fair's last turn, only the final scores sway them.
