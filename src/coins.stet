@@ -59,6 +59,13 @@ pub fn Coins.covers(self, part: Coins) -> Bool {
   Coin.all.all(coin => part.count(coin) <= @count(coin))
 }
 
+// Says whether some value of coin is found both here and in `other`.
+pub fn Coins.overlaps(self, other: Coins) -> Bool {
+  claim result == any coin: Coin { @count(coin) > 0 and other.count(coin) > 0 }
+
+  Coin.all.any(coin => @count(coin) > 0 and other.count(coin) > 0)
+}
+
 pub fn Coins.plus(self, more: Coins) -> Coins {
   claim every coin: Coin { result.count(coin) == @count(coin) + more.count(coin) }
 

@@ -84,12 +84,13 @@ pub fn Fair.tender(self, offer: Offer) -> Tender {
   claim if succeeds {
     result.buyer == @buyer()
       and result.seller == offer.ware.seller
-      and @market.price(offer.ware) == result.price
+      and @market.price(offer.ware) == result.price()
+      and result.terms != :swap
       and result.payment == offer.payment
   }
 
   price = @market.price(offer.ware) else fail SoldOut { ware: offer.ware }
-  Tender { buyer: @buyer(), seller: offer.ware.seller, price, payment: offer.payment }
+  Tender { buyer: @buyer(), seller: offer.ware.seller, terms: :sale(price), payment: offer.payment }
 }
 
 // Says whether the buyer could buy this now, and get this change. It's worded from the spec, and

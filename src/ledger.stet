@@ -15,10 +15,23 @@ pub type Ledger {
     @purses[Int(trader)].count(:cursed) == if trader == @record[@record.size - 1] { 1 } else { 0 }
   }
 
-// What a buyer puts on the counter.
-pub data Tender { buyer: Trader, seller: Trader, price: Size, payment: Coins }
+// What a buyer puts on the counter. In a swap, the buyer is the one who asks for it, the seller is
+// their rival, and the change is what's given back.
+pub data Tender { buyer: Trader, seller: Trader, terms: Terms, payment: Coins }
 
-pub type Refusal = own_stall | coins_not_held | too_little | no_change | wrong_change
+pub type Terms = sale(price: Size) | swap
+
+// Returns how much of the payment's worth the seller keeps.
+pub fn Tender.price(self) -> Size {
+  if @terms is :sale(price) { price } else { 0 }
+}
+
+// Says whether the change may have these values of coin. A swap can't give back any that it got.
+pub fn Tender.allows(self, change: Coins) -> Bool {
+  @terms != :swap or not change.overlaps(@payment)
+}
+
+pub type Refusal = same_trader | coins_not_held | too_little | no_change | wrong_change
 
 // Gives each trader their ordinary coins, and the cursed one to `first_owner` as well.
 pub fn Ledger.new(take purses: [Coins; trader_count], first_owner: Trader) -> Ledger {
@@ -61,20 +74,28 @@ spec fn Ledger.minted(self, coin: Coin) -> Int {
 pub spec fn Ledger.can_pay(self, tender: Tender) -> Bool {
   tender.buyer != tender.seller
     and @purse(tender.buyer).covers(tender.payment)
-    and tender.payment.value() >= tender.price
+    and match tender.terms {
+      :sale(price) => tender.payment.value() >= price
+      :swap => tender.payment.size() > 0
+    }
 }
 
 pub spec fn Ledger.is_right_change(self, tender: Tender, change: Coins) -> Bool {
-  @purse(tender.seller).covers(change) and tender.payment.value() - change.value() == tender.price
+  @purse(tender.seller).covers(change) and match tender.terms {
+    :sale(price) => tender.payment.value() - change.value() == price
+    :swap => tender.payment.value() == change.value()
+      and every coin: Coin { tender.payment.count(coin) == 0 or change.count(coin) == 0 }
+  }
 }
 
 fn Ledger.check_payment(self, tender: Tender) {
-  if tender.buyer == tender.seller { fail Refusal.own_stall }
+  if tender.buyer == tender.seller { fail Refusal.same_trader }
   if not @purse(tender.buyer).covers(tender.payment) { fail Refusal.coins_not_held }
-  if tender.payment.value() < tender.price { fail Refusal.too_little }
+  if tender.payment.value() < tender.price() { fail Refusal.too_little }
+  if tender.terms == :swap and tender.payment.size() == 0 { fail Refusal.too_little }
 }
 
-// Returns all the ways in which the seller can make change, or fails if there's to be no sale.
+// Returns all the ways in which the seller can make change, or fails if there's to be no trade.
 pub fn Ledger.change_choices(self, tender: Tender) -> List<Coins> {
   claim if fails Refusal.no_change {
     every change: Coins { not @is_right_change(tender, change) }
@@ -87,12 +108,13 @@ pub fn Ledger.change_choices(self, tender: Tender) -> List<Coins> {
   }
 
   @check_payment(tender)
-  choices = @purse(tender.seller).ways_to_make(tender.payment.value() - tender.price)
+  owed = tender.payment.value() - tender.price()
+  choices = @purse(tender.seller).ways_to_make(owed).filter(change => tender.allows(change))
   if choices.is_empty() { fail Refusal.no_change }
   choices
 }
 
-// Swaps the payment for the change.
+// Exchanges the payment for the change.
 pub fn Ledger.trade(edit self, tender: Tender, change: Coins) {
   claim succeeds == ((old self).can_pay(tender) and (old self).is_right_change(tender, change))
   claim if fails { self == old self }
@@ -100,15 +122,17 @@ pub fn Ledger.trade(edit self, tender: Tender, change: Coins) {
 
   // The buyer is out of pocket by the price, the seller gains it, and no coin is made or lost.
   claim if succeeds {
-    @purse(tender.buyer).value() == (old self).purse(tender.buyer).value() - tender.price
-      and @purse(tender.seller).value() == (old self).purse(tender.seller).value() + tender.price
+    @purse(tender.buyer).value() == (old self).purse(tender.buyer).value() - tender.price()
+      and @purse(tender.seller).value() == (old self).purse(tender.seller).value() + tender.price()
   }
 
   claim every coin: Coin { @minted(coin) == (old self).minted(coin) }
 
   @check_payment(tender)
-  Tender { buyer, seller, price, payment } = tender
-  if not @purse(seller).covers(change) or payment.value() - change.value() != price {
+  Tender { buyer, seller, payment, .. } = tender
+  if not @purse(seller).covers(change)
+      or payment.value() - change.value() != tender.price()
+      or not tender.allows(change) {
     fail Refusal.wrong_change
   }
 

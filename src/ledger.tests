@@ -11,12 +11,16 @@ fn sample() -> Ledger {
 }
 
 fn tender(buyer: Trader, seller: Trader, price: Size, payment: [Coin]) -> Tender {
-  Tender { buyer, seller, price, payment: Coins.of(payment) }
+  Tender { buyer, seller, terms: :sale(price), payment: Coins.of(payment) }
+}
+
+fn swap_tender(buyer: Trader, seller: Trader, payment: [Coin]) -> Tender {
+  Tender { buyer, seller, terms: :swap, payment: Coins.of(payment) }
 }
 
 test "each bad payment is refused for its own reason" {
   ledger = sample()
-  expect ledger.change_choices(tender(:pip, :pip, 5, [:five])) fails :own_stall
+  expect ledger.change_choices(tender(:pip, :pip, 5, [:five])) fails :same_trader
   expect ledger.change_choices(tender(:pip, :mab, 4, [:three, :three])) fails :coins_not_held
   expect ledger.change_choices(tender(:pip, :mab, 6, [:five])) fails :too_little
   expect ledger.change_choices(tender(:pip, :mab, 4, [:five])) fails :no_change
@@ -65,4 +69,32 @@ test "the coin jumps back two owners, and never past the first" {
     ledger.send_home()
     expect ledger.record == [:pip] and ledger == sample()
   }
+}
+
+test "a bad swap is refused for the first reason that applies" {
+  ledger = sample()
+  expect ledger.change_choices(swap_tender(:pip, :pip, [:seven])) fails :same_trader
+  expect ledger.change_choices(swap_tender(:pip, :wren, [:seven])) fails :coins_not_held
+  expect ledger.change_choices(swap_tender(:pip, :mab, [])) fails :too_little
+  expect ledger.change_choices(swap_tender(:pip, :mab, [:eleven])) fails :no_change
+}
+
+test "a swap gives back the same worth, and no value that was handed over" {
+  var ledger = sample()
+  five = swap_tender(:pip, :mab, [:five])
+  expect ledger.change_choices(five) == [Coins.of([:two, :three])]
+  expect ledger.change_choices(swap_tender(:pip, :wren, [:three])) fails :no_change
+  expect ledger.trade(five, Coins.of(each([Coin.five], [Coin.three]))) fails :wrong_change
+  expect ledger == sample()
+
+  ledger.trade(five, Coins.of([:two, :three]))
+  expect ledger.purse(:pip) == Coins.of([:two, :three, :three, :eleven, :cursed])
+  expect ledger.purse(:mab) == Coins.of([:five, :five]) and ledger.record == [:pip]
+}
+
+test "a swap moves the cursed coin either way" {
+  var ledger = sample()
+  ledger.trade(swap_tender(:pip, :osric, [:five, :cursed]), Coins.of([:seven, :eleven]))
+  ledger.trade(swap_tender(:pip, :osric, [:seven, :eleven]), Coins.of([:five, :cursed]))
+  expect ledger.record == [:pip, :osric, :pip] and ledger.purse(:pip) == sample().purse(:pip)
 }

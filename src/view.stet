@@ -158,11 +158,14 @@ fn buy_command(offer: Offer) -> Text { "buy {offer.ware} {purse(offer.payment)}"
 
 pub fn refusal(ledger: Ledger, tender: Tender, reason: Refusal) -> Text {
   paid = tender.payment.value()
+  is_swap = tender.terms == :swap
   match reason {
-    :own_stall => "You can't buy from your own stall."
+    :same_trader if is_swap => "You can't swap with yourself."
+    :same_trader => "You can't buy from your own stall."
     :coins_not_held => "You don't have those coins. You have {purse(ledger.purse(tender.buyer))}."
-    :too_little => "That comes to {paid}, and the price is {tender.price}."
-    :no_change => "{tender.seller.title} can't make {paid - tender.price} in change "
+    :too_little => "That comes to {paid}, and the price is {tender.price()}."
+    :no_change => "{tender.seller.title} can't make {paid - tender.price()} "
+      + "in {if is_swap { "other coins" } else { "change" }} "
       + "from {purse(ledger.purse(tender.seller))}."
     :wrong_change => "That isn't the right change."
   }

@@ -30,7 +30,10 @@ test "a long record is cut at the front, and marks the coin's home" {
   var ledger = sample().ledger
   for seller in [Trader.mab, Trader.osric, Trader.wren] {
     payment = Coins.of([:cursed])
-    ledger.trade(Tender { buyer: ledger.holder(), seller, price: 13, payment }, Coins.empty())
+    ledger.trade(
+      Tender { buyer: ledger.holder(), seller, terms: :sale(13), payment },
+      Coins.empty(),
+    )
   }
 
   expect record(ledger, 3) == "Record: ... > [Mab] > Osric > Wren*   (home: Mab)"
