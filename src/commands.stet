@@ -1,10 +1,11 @@
 // Reads what the player types.
 import ./coins { Coin, Coins }
-import ./fair { Offer }
+import ./fair { Aim, Offer }
 import ./market { Ware }
+import ./traders { Trader }
 
 pub type Command =
-  | buy(Offer)
+  | offer(Offer)
   | pass
   | pick(Int)  // one of the numbered ways to make change
   | ways(Ware?)
@@ -17,6 +18,7 @@ pub type Command =
 pub table Mistake | message: Str {
   unknown_command | "That isn't a command. Type help to list them."
   unknown_ware    | "No stall sells that. Name a ware and your coins, as in: buy figs 5 3"
+  unknown_rival   | "Name a rival and the coins that you hand over, as in: swap wren 7"
   unknown_coin    | "The coins are 2, 3, 5, 7, 11 and the cursed 13. Put spaces between them."
   no_payment      | "Name the coins that you pay with, as in: buy figs 5 3"
 }
@@ -27,8 +29,10 @@ pub fn parse(line: Str) -> Command {
   match words {
     ["ways"] => :ways(none)
     ["ways", ware] | ["buy", ware] => :ways(parse_ware(ware))
-    ["buy", ware, ..] => :buy(parse_offer(ware, words[2..]))
+    ["buy", ware, ..] => :offer(parse_offer(:buy(parse_ware(ware)), words[2..]))
     ["buy"] => fail Mistake.no_payment
+    ["swap", rival, _, ..] => :offer(parse_offer(:swap(parse_rival(rival)), words[2..]))
+    ["swap", ..] => fail Mistake.unknown_rival
     ["pass"] => :pass
     ["hint"] => :hint
     ["look"] => :look
@@ -40,11 +44,13 @@ pub fn parse(line: Str) -> Command {
   }
 }
 
-fn parse_offer(name: Str, faces: [Str]) -> Offer {
-  Offer { ware: parse_ware(name), payment: Coins.of(faces.map(face => parse_coin(face))) }
+fn parse_offer(aim: Aim, faces: [Str]) -> Offer {
+  Offer { aim, payment: Coins.of(faces.map(face => parse_coin(face))) }
 }
 
 fn parse_ware(name: Str) -> Ware { Ware.from_name(name) else fail Mistake.unknown_ware }
+
+fn parse_rival(name: Str) -> Trader { Trader.from_name(name) else fail Mistake.unknown_rival }
 
 // The cursed coin is shown with a star, which the player needn't type.
 fn parse_coin(face: Str) -> Coin {

@@ -1,13 +1,18 @@
 import ./view
 
 test "case, spaces, the coins' order and the star don't matter" {
-  expected = Command.buy(Offer { ware: :figs, payment: Coins.of([:two, :two, :cursed]) })
+  expected = Command.offer(Offer { aim: :buy(:figs), payment: Coins.of([:two, :two, :cursed]) })
   expect parse(each("buy figs 2 2 13", "  BUY  Figs\t13* 2 2 ")) == expected
 }
 
 test "any payment can be typed as it's shown" (ware: Ware, first: Coin, rest: List<Coin>) {
   payment = Coins.of(rest + [first])
-  expect parse("buy {ware} {view.purse(payment)}") == :buy(Offer { ware, payment })
+  expect parse("buy {ware} {view.purse(payment)}") == :offer(Offer { aim: :buy(ware), payment })
+}
+
+test "a swap names a rival in any case, and its coins as a purchase does" {
+  expected = Command.offer(Offer { aim: :swap(:wren), payment: Coins.of([:two, :cursed]) })
+  expect parse(each("swap wren 2 13", "SWAP Wren 13* 2")) == expected
 }
 
 test "buying without coins asks for the ways to pay" {
@@ -19,6 +24,8 @@ test "each mistake is named" {
   expect parse("buy goat 5") fails :unknown_ware
   expect parse("buy figs {each("4", "5*", "-5", "5,3", "five")}") fails :unknown_coin
   expect parse("buy") fails :no_payment
+  expect parse(each("swap", "swap 7", "swap bob", "swap bob 4", "swap figs 7")) fails :unknown_rival
+  expect parse("swap wren 4") fails :unknown_coin
 }
 
 test "no line makes it panic" (line: Text) {

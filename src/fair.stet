@@ -1,7 +1,7 @@
-// The rules of the fair: whose turn it is, what a purchase scores, and what happens at night.
-// Everything here is public knowledge, and nothing is left to chance.
-import ./coins { Coins }
-import ./ledger { Ledger, Tender }
+// The rules of the fair: whose turn it is, what a purchase or a swap does, and what happens at
+// night. Everything here is public knowledge, and nothing is left to chance.
+import ./coins { Coin, Coins }
+import ./ledger { Ledger, Tender, Terms }
 import ./market { Market, Ware }
 import ./traders { Trader, trader_count }
 
@@ -29,7 +29,22 @@ pub type Fair {
 // A trader's points, won by wares and lost to the coin.
 pub data Tally { won: Size = 0, lost: Size = 0 }
 
-pub data Offer { ware: Ware, payment: Coins }
+// What the trader whose turn it is wants for their coins. They're called the buyer, and the other
+// trader the seller, even in a swap.
+pub type Aim = buy(Ware) | swap(Trader)
+
+pub data Offer { aim: Aim, payment: Coins }
+
+pub fn Offer.seller(self) -> Trader {
+  match @aim {
+    :buy(ware) => ware.seller
+    :swap(rival) => rival
+  }
+}
+
+pub fn Offer.points(self) -> Int {
+  if @aim is :buy(ware) { ware.points } else { 0 }
+}
 
 // An offer that the seller can't refuse, with each way in which they could make change.
 pub data Deal { offer: Offer, changes: List<Coins> }
@@ -80,45 +95,56 @@ pub fn Fair.return_night(self) -> Int {
 
 pub fn Fair.tender(self, offer: Offer) -> Tender {
   require not @is_dusk()
-  claim succeeds == (@market.price(offer.ware) is not none)
+  claim fails == (offer.aim is :buy(ware) and @market.price(ware) is none)
   claim if succeeds {
     result.buyer == @buyer()
-      and result.seller == offer.ware.seller
-      and @market.price(offer.ware) == result.price()
-      and result.terms != :swap
+      and result.seller == offer.seller()
       and result.payment == offer.payment
+      and match offer.aim {
+        :buy(ware) => result.terms is :sale(price) and @market.price(ware) == price
+        :swap(_) => result.terms == :swap
+      }
   }
 
-  price = @market.price(offer.ware) else fail SoldOut { ware: offer.ware }
-  Tender { buyer: @buyer(), seller: offer.ware.seller, terms: :sale(price), payment: offer.payment }
+  terms: Terms = match offer.aim {
+    :buy(ware) => :sale(@market.price(ware) else fail SoldOut { ware })
+    :swap(_) => :swap
+  }
+
+  Tender { buyer: @buyer(), seller: offer.seller(), terms, payment: offer.payment }
 }
 
-// Says whether the buyer could buy this now, and get this change. It's worded from the spec, and
-// not from the code that sells or lists.
-pub spec fn Fair.can_buy(self, offer: Offer, change: Coins) -> Bool {
+// Says whether the buyer could make this offer now, and get this change. It's worded from the spec,
+// and not from the code that sells or lists.
+pub spec fn Fair.can_trade(self, offer: Offer, change: Coins) -> Bool {
   not @is_dusk()
-    and offer.ware.seller != @buyer()
+    and offer.seller() != @buyer()
     and @ledger.purse(@buyer()).covers(offer.payment)
-    and @ledger.purse(offer.ware.seller).covers(change)
-    and @market.price(offer.ware) is some(price)
-    and offer.payment.value() - change.value() == price
+    and @ledger.purse(offer.seller()).covers(change)
+    and match offer.aim {
+      :buy(ware) =>
+        @market.price(ware) is some(price) and offer.payment.value() - change.value() == price
+      :swap(_) => offer.payment.size() > 0
+        and offer.payment.value() == change.value()
+        and every coin: Coin { offer.payment.count(coin) == 0 or change.count(coin) == 0 }
+    }
 }
 
-// Says whether there's nothing at all that the buyer could buy.
+// Says whether there's nothing at all that the buyer could buy or swap.
 pub spec fn Fair.is_stuck(self) -> Bool {
-  every offer: Offer, change: Coins { not @can_buy(offer, change) }
+  every offer: Offer, change: Coins { not @can_trade(offer, change) }
 }
 
 // Says whether the offer would be accepted, and the deal has just the right ways to make change.
 pub spec fn Fair.is_deal(self, deal: Deal) -> Bool {
   deal.changes.size > 0
-    and every change: Coins { deal.changes.has(change) == @can_buy(deal.offer, change) }
+    and every change: Coins { deal.changes.has(change) == @can_trade(deal.offer, change) }
 }
 
 // Says whether the offer is among the deals, if there's any change that would let it through.
 pub spec fn Fair.is_listed(self, offer: Offer, deals: [Deal]) -> Bool {
   every change: Coins {
-    if @can_buy(offer, change) {
+    if @can_trade(offer, change) {
       any deal in deals { deal.offer == offer }
     }
   }
@@ -137,7 +163,7 @@ pub fn Fair.deals(self) -> List<Deal> {
   for sellers_done, seller in Trader.all {
     invariant every deal in deals { @is_deal(deal) }
     invariant every offer: Offer {
-      if Int(offer.ware.seller) < sellers_done { @is_listed(offer, deals) }
+      if Int(offer.seller()) < sellers_done { @is_listed(offer, deals) }
     }
 
     if seller == @buyer() { continue }
@@ -146,8 +172,8 @@ pub fn Fair.deals(self) -> List<Deal> {
     for wares_done, (ware, price) in stall {
       invariant every deal in deals { @is_deal(deal) }
       invariant every offer: Offer {
-        if Int(offer.ware.seller) < sellers_done
-            or stall[..wares_done].any(lot => lot.0 == offer.ware) {
+        if Int(offer.seller()) < sellers_done
+            or stall[..wares_done].any(lot => offer.aim == :buy(lot.0)) {
           @is_listed(offer, deals)
         }
       }
@@ -157,9 +183,9 @@ pub fn Fair.deals(self) -> List<Deal> {
       for payments_done, payment in payments {
         invariant every deal in deals { @is_deal(deal) }
         invariant every offer: Offer {
-          if Int(offer.ware.seller) < sellers_done
-              or stall[..wares_done].any(lot => lot.0 == offer.ware)
-              or (offer.ware == ware and payments[..payments_done].has(offer.payment)) {
+          if Int(offer.seller()) < sellers_done
+              or stall[..wares_done].any(lot => offer.aim == :buy(lot.0))
+              or (offer.aim == :buy(ware) and payments[..payments_done].has(offer.payment)) {
             @is_listed(offer, deals)
           }
         }
@@ -171,8 +197,8 @@ pub fn Fair.deals(self) -> List<Deal> {
             == (@ledger.purse(seller).covers(change) and change.value() == payment.value() - price)
         }
 
-        prove @is_deal(Deal { offer: Offer { ware, payment }, changes })
-        deals.push(Deal { offer: Offer { ware, payment }, changes })
+        prove @is_deal(Deal { offer: Offer { aim: :buy(ware), payment }, changes })
+        deals.push(Deal { offer: Offer { aim: :buy(ware), payment }, changes })
       }
     }
   }
@@ -180,34 +206,42 @@ pub fn Fair.deals(self) -> List<Deal> {
   deals
 }
 
-// Takes the buyer's turn by buying a ware, with the change that its seller chose.
-pub fn Fair.buy(edit self, offer: Offer, change: Coins) {
+// Takes the buyer's turn by buying a ware or swapping, with the change that the seller chose.
+pub fn Fair.trade(edit self, offer: Offer, change: Coins) {
   require not @is_dusk()
   spec before = old self
   claim if fails { self == before }
   claim succeeds
-    == (before.market.price(offer.ware) is not none
+    == (not (offer.aim is :buy(ware) and before.market.price(ware) is none)
       and before.ledger.can_pay(before.tender(offer))
       and before.ledger.is_right_change(before.tender(offer), change))
 
-  claim succeeds == before.can_buy(offer, change)
+  claim succeeds == before.can_trade(offer, change)
   claim if succeeds {
-    before.market.price(offer.ware) == offer.payment.value() - change.value()
-      and @ledger.is_after_trade(before.ledger, before.tender(offer), change)
-      and @market.price(offer.ware) is none
+    @ledger.is_after_trade(before.ledger, before.tender(offer), change)
       and @turns_taken == before.turns_taken + 1
   }
 
-  claim if succeeds {
-    every trader: Trader {
-      @score(trader)
-        == before.score(trader) + if trader == before.buyer() { offer.ware.points } else { 0 }
+  claim if succeeds and offer.aim is :buy(ware) {
+    before.market.price(ware) == offer.payment.value() - change.value()
+      and @market.price(ware) is none
+      and every trader: Trader {
+        @score(trader)
+          == before.score(trader) + if trader == before.buyer() { ware.points } else { 0 }
+      }
+  }
+
+  // A swap leaves nobody richer or poorer, in money, points or wares.
+  claim if offer.aim is :swap(_) {
+    @market == before.market and every trader: Trader {
+      @ledger.purse(trader).value() == before.ledger.purse(trader).value()
+        and @tally(trader) == before.tally(trader)
     }
   }
 
   // The other wares keep their prices, the day is the same, and nobody's losses change.
   claim every ware: Ware {
-    ware == offer.ware or @market.price(ware) == before.market.price(ware)
+    offer.aim == :buy(ware) or @market.price(ware) == before.market.price(ware)
   }
 
   claim @day == before.day and not @is_over
@@ -215,8 +249,8 @@ pub fn Fair.buy(edit self, offer: Offer, change: Coins) {
 
   tender = @tender(offer)
   @ledger.trade(tender, change)
-  @market.sell_out(offer.ware)
-  @tallies[Int(tender.buyer)].won += offer.ware.points
+  if offer.aim is :buy(ware) { @market.sell_out(ware) }
+  @tallies[Int(tender.buyer)].won += offer.points()
   @turns_taken += 1
 }
 

@@ -14,35 +14,43 @@ fn Fair.idle_until_morning(edit self) -> Night {
 
 fn Fair.scores(self) -> List<Int> { Trader.all.map(trader => @score(trader)) }
 
-fn with_curse(ware: Ware) -> Offer { Offer { ware, payment: Coins.of([:cursed]) } }
+fn with_curse(ware: Ware) -> Offer { Offer { aim: :buy(ware), payment: Coins.of([:cursed]) } }
 
 test "a purchase scores, sells the ware out and ends the turn" {
   var fair = sample()
-  fair.buy(with_curse(:ink), Coins.empty())
+  fair.trade(with_curse(:ink), Coins.empty())
   expect fair.scores() == [3, 0, 0, 0] and fair.buyer() == :mab
-  expect fair.buy(with_curse(:ink), Coins.empty()) fails SoldOut { ware: :ink }
+  expect fair.trade(with_curse(:ink), Coins.empty()) fails SoldOut { ware: :ink }
 }
 
 test "a purchase and a night leave the other wares as they were" {
   var fair = sample()
-  fair.buy(with_curse(:ink), Coins.empty())
+  fair.trade(with_curse(:ink), Coins.empty())
   left = Market.of([(:figs, 11), (:dice, 13)])
   expect fair.market == left and fair.day == 1
   _ = fair.idle_until_morning()
   expect fair.market == left
 }
 
+test "a swap ends the turn, and changes no score or stall, though the rival has no wares" {
+  purses = [Coins.of([:seven]), Coins.of([:two, :five]), Coins.empty(), Coins.empty()]
+  var fair = Fair.new(Ledger.new(purses, :wren), Market.of([(:ink, 7)]))
+  fair.trade(Offer { aim: :swap(:mab), payment: purses[0] }, purses[1])
+  expect fair.scores() == [0, 0, 0, 0] and fair.buyer() == :mab
+  expect fair.market == Market.of([(:ink, 7)])
+}
+
 test "a refusal doesn't use up the turn" {
   var fair = sample()
-  expect fair.buy(with_curse(:figs), Coins.empty()) fails ledger.Refusal.wrong_change
+  expect fair.trade(with_curse(:figs), Coins.empty()) fails ledger.Refusal.wrong_change
   expect fair == sample()
 }
 
 test "the holder pays each night, and the third night bites the owner two back" {
   var fair = sample()
-  fair.buy(with_curse(:figs), Coins.of([:two]))
-  fair.buy(with_curse(:ink), Coins.empty())
-  fair.buy(with_curse(:dice), Coins.empty())
+  fair.trade(with_curse(:figs), Coins.of([:two]))
+  fair.trade(with_curse(:ink), Coins.empty())
+  fair.trade(with_curse(:dice), Coins.empty())
   expect fair.idle_until_morning() == Night { day: 1, holder: :wren, home: none }
   expect fair.idle_until_morning() == Night { day: 2, holder: :wren, home: none }
   expect fair.idle_until_morning() == Night { day: 3, holder: :wren, home: :mab }
@@ -73,13 +81,13 @@ test "everyone has one turn a day, and the last turn before one return" {
 }
 
 test "the deals are all the payments that can be changed, and no others" {
-  for_figs = sample().deals().filter(deal => deal.offer.ware == :figs)
+  for_figs = sample().deals().filter(deal => deal.offer.aim == :buy(:figs))
   expect for_figs.map(deal => (deal.offer.payment, deal.changes)) == [
     (Coins.of([:cursed]), [Coins.of([:two])]),
     (Coins.of([:five, :cursed]), [Coins.of([:two, :five])]),
   ]
 
-  expect sample().deals().all(deal => deal.offer.ware != :eggs)
+  expect sample().deals().all(deal => deal.offer.aim != :buy(:eggs))
 }
 
 test "a deal may take every coin of two large purses" {
@@ -87,7 +95,8 @@ test "a deal may take every coin of two large purses" {
   threes = Coins.of(List.filled(8, Coin.three))
   purses = [threes, twos, Coins.empty(), Coins.empty()]
   fair = Fair.new(Ledger.new(purses, :wren), Market.of([(:figs, 8)]))
-  expect fair.deals().has(Deal { offer: Offer { ware: :figs, payment: threes }, changes: [twos] })
+  expect fair.deals()
+    .has(Deal { offer: Offer { aim: :buy(:figs), payment: threes }, changes: [twos] })
 }
 
 type Purse = List<Coin> where it.size <= 10
@@ -105,7 +114,7 @@ test "the list of deals agrees with asking the ledger about each payment" (
   var expected = List<Deal>()
   for ware in Ware.all {
     for payment in fair.ledger.purse(:pip).handfuls() {
-      offer = Offer { ware, payment }
+      offer = Offer { aim: :buy(ware), payment }
       changes = fair.ledger.change_choices(fair.tender(offer)) catch ledger.Refusal(_) { continue }
       expected.push(Deal { offer, changes })
     }

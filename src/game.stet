@@ -43,42 +43,43 @@ fn Game.play_day(edit self) {
 fn Game.play_turn(edit self) {
   require not @fair.is_dusk()
 
-  // Whoever chose it, the sale that's told of is one that the rules allow, and is the one that's
+  // Whoever chose it, the trade that's told of is one that the rules allow, and is the one that's
   // made.
-  claim before view.sale(fair, offer, change) { fair == old @fair and fair.can_buy(offer, change) }
-  claim every view.sale(fair, offer, change) returned _ {
+  claim before view.trade(fair, offer, change) {
+    fair == old @fair and fair.can_trade(offer, change)
+  }
+
+  claim every view.trade(fair, offer, change) returned _ {
     @fair.ledger.is_after_trade(fair.ledger, fair.tender(offer), change)
   }
 
-  claim if view.sale never called { @fair.ledger == old @fair.ledger }
+  claim if view.trade never called { @fair.ledger == old @fair.ledger }
 
   // The player's own moves are left to them.
   claim player.choose_deal called == (old @fair.buyer() == old @human)
   claim if succeeds {
-    after player.choose_deal(_) returned some(_) { view.sale called }
+    after player.choose_deal(_) returned some(_) { view.trade called }
   }
 
-  claim before view.sale(fair, offer, _) {
+  claim before view.trade(fair, offer, _) {
     if fair.buyer() == old @human {
       last player.choose_deal returned some(deal) and deal.offer == offer
     }
   }
 
-  claim before view.sale(_, offer, change) {
-    if offer.ware.seller == old @human {
-      last player.choose_change returned given and given == change
-    }
+  claim before view.trade(_, offer, change) {
+    if offer.seller() == old @human { last player.choose_change returned given and given == change }
   }
 
-  // They only make change for their own wares, and have every way to choose from.
+  // They only make change when they're the seller, and have every way to choose from.
   claim before player.choose_change(fair, deal) {
-    fair == old @fair and fair.is_deal(deal) and deal.offer.ware.seller == old @human
+    fair == old @fair and fair.is_deal(deal) and deal.offer.seller() == old @human
   }
 
   claim if fails { player.choose_deal failed _ or player.choose_change failed _ }
 
   // The computer's moves are its own too, and are chosen with the skill that the game was given.
-  claim before view.sale(fair, offer, _) {
+  claim before view.trade(fair, offer, _) {
     if fair.buyer() != old @human {
       last rivals.choose_deal(_, skill) returned some(deal)
         and skill == old @skill
@@ -86,8 +87,8 @@ fn Game.play_turn(edit self) {
     }
   }
 
-  claim before view.sale(_, offer, change) {
-    if offer.ware.seller != old @human {
+  claim before view.trade(_, offer, change) {
+    if offer.seller() != old @human {
       last rivals.choose_change(_, _, skill) returned given
         and skill == old @skill
         and given == change
@@ -113,13 +114,13 @@ fn Game.play_turn(edit self) {
     return
   }
 
-  change = if deal.offer.ware.seller == @human {
+  change = if deal.offer.seller() == @human {
     player.choose_change(@fair, deal)
   } else {
     rivals.choose_change(@fair, deal, @skill)
   }
 
-  story = view.sale(@fair, deal.offer, change)
-  @fair.buy(deal.offer, change) catch _ { panic("a deal can't be refused") }
+  story = view.trade(@fair, deal.offer, change)
+  @fair.trade(deal.offer, change) catch _ { panic("a deal can't be refused") }
   view.print(story)
 }

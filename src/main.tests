@@ -27,14 +27,14 @@ test "a bad option is refused" with scenarios {
   with_game(() => { expect run_command("--seed many").exit_code == 2 })
 }
 
-// Returns what fair 1 prints after its first prompt, without the prompts. At that point:
+// Returns what a fair prints after its first prompt, without the prompts. At that point in fair 1:
 //
 //   > Pip (you)  0  3 7 11     twine 2 (+2), candles 5 (+3), lantern 9 (+4)
 //     Mab        0  2 5 7 7    eggs 6 (+2), figs 7 (+3), honey 12 (+4)
 //     Osric      0  7 7 7 13*  nails 6 (+2), ink 9 (+3), kettle 11 (+4)
 //     Wren       0  2 3 5 11   ribbon 4 (+2), dice 9 (+3), mask 8 (+4)
-fn replies(input: Str) -> List<Text> {
-  run = run_command("--seed 1", input: input)
+fn replies(input: Str, seed: Int = 1) -> List<Text> {
+  run = run_command("--seed {seed}", input: input)
   expect run.exit_code == 0
   lines = run.stdout.lines()
   first = lines.find_where(line => line.starts_with("Your move?")) else panic("no prompt")
@@ -58,6 +58,52 @@ test "a refused or mistyped move says why, and costs nothing" with scenarios {
 
     expect lines[6] == "Pip buys Mab's figs (+3) for 7: pays 7 exactly."
     expect lines[6..] == replies("buy figs 7\n")
+  })
+}
+
+test "a swap is told, and takes the turn" with scenarios {
+  with_game(() => {
+    lines = replies("swap Wren 7\n")
+    expect lines[0] == "Pip swaps with Wren: pays 7 and gets 2 5 back."
+    expect lines[1].starts_with("Mab ")
+  })
+}
+
+test "a refused or mistyped swap says why, and costs nothing" with scenarios {
+  with_game(() => {
+    refused =
+      "swap pip 5\nswap mab 5\nswap mab 3\nswap osric 7\nswap mab 3 7 11\nswap\nswap bob 7\n"
+    lines = replies(refused + "look\nbuy figs 7\n")
+    expect lines[..7] == [
+      "You can't swap with yourself.",
+      "You don't have those coins. You have 3 7 11.",
+      "Mab can't make 3 in other coins from 2 5 7 7.",
+      "Osric can't make 7 in other coins from 7 7 7 13*.",
+      "Mab can't make 21 in other coins from 2 5 7 7.",
+      "Name a rival and the coins that you hand over, as in: swap wren 7",
+      "Name a rival and the coins that you hand over, as in: swap wren 7",
+    ]
+
+    expect lines[7..] == replies("look\nbuy figs 7\n")
+  })
+}
+
+test "a swap can drag the coin out, force it on a rival or strip a purse" with scenarios {
+  with_game(() => {
+    expect replies("swap osric 5 11\n", seed: 2)[..2] == [
+      "Pip swaps with Osric: pays 5 11 and gets 3 13* back.",
+      "  * The cursed coin comes out in Pip's change!",
+    ]
+
+    expect replies("swap osric 13\n", seed: 6)[..2] == [
+      "Pip swaps with Osric: pays 13* and gets 2 11 back.",
+      "  * Pip forces the cursed coin on Osric!",
+    ]
+
+    expect replies("swap osric 7 7 7\n", seed: 6)[..2] == [
+      "Pip swaps with Osric: pays 7 7 7 and gets 2 3 5 11 back.",
+      "  * That takes every coin that Osric had.",
+    ]
   })
 }
 

@@ -18,9 +18,9 @@ pub type Left {}
 pub fn choose_deal(fair: Fair) -> Deal? {
   require not fair.is_dusk()
 
-  // Nothing is bought but what the player last asked for.
+  // Nothing is bought or swapped but what the player last asked for.
   claim if succeeds and result is some(deal) {
-    fair.is_deal(deal) and last ask returned command and command == :buy(deal.offer)
+    fair.is_deal(deal) and last ask returned command and command == :offer(deal.offer)
   }
 
   // The turn is never given up for them, unless there's nothing that they could buy.
@@ -30,8 +30,8 @@ pub fn choose_deal(fair: Fair) -> Deal? {
   // They're only asked again if they haven't passed, and no offer so far could have been accepted.
   claim before ask(_, _) {
     every ask returned command {
-      if command is :buy(offer) {
-        every change: Coins { not fair.can_buy(offer, change) }
+      if command is :offer(offer) {
+        every change: Coins { not fair.can_trade(offer, change) }
       } else {
         command != :pass
       }
@@ -44,7 +44,7 @@ pub fn choose_deal(fair: Fair) -> Deal? {
   if fair.deals().is_empty() { return none }
   loop {
     match ask(fair, "Your move? (buy WARE COINS, ways, hint, pass, help)") {
-      :buy(offer) => if propose(fair, offer) is some(deal) { return deal }
+      :offer(offer) => if propose(fair, offer) is some(deal) { return deal }
       :pass => return none
       :ways(ware) => view.print(view.ways(fair, ware))
       :hint => Console.print(view.hint(rivals.choose_deal(fair, :sharp)))
@@ -58,11 +58,11 @@ fn propose(fair: Fair, offer: Offer) -> Deal? {
   require not fair.is_dusk()
   claim match result {
     some(deal) => deal.offer == offer and fair.is_deal(deal)
-    none => every change: Coins { not fair.can_buy(offer, change) }
+    none => every change: Coins { not fair.can_trade(offer, change) }
   }
 
-  tender = fair.tender(offer) catch SoldOut(_) {
-    Console.print("{offer.ware.seller.title} has sold out of {offer.ware}.")
+  tender = fair.tender(offer) catch SoldOut { ware } {
+    Console.print("{ware.seller.title} has sold out of {ware}.")
     return none
   }
 
@@ -119,7 +119,7 @@ fn ask(fair: Fair, prompt: Str) -> Command {
       :record => Console.print(view.record(fair.ledger, fair.ledger.record.size))
       :help => view.print(view.rules() + [""] + view.command_list())
       :quit => fail Left {}
-      :buy(_) | :pass | :pick(_) | :ways(_) | :hint => return command
+      :offer(_) | :pass | :pick(_) | :ways(_) | :hint => return command
     }
   }
 }

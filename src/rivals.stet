@@ -48,7 +48,7 @@ fn settle(fair: Fair, deal: Deal, foresight: Size) -> Sale {
   claim deal.changes.has(result.change)
 
   futures = deal.changes.map(change => play_on(after_sale(fair, deal.offer, change), foresight))
-  chosen = futures.find_max_by(future => lead(future, deal.offer.ware.seller))
+  chosen = futures.find_max_by(future => lead(future, deal.offer.seller()))
     else panic("a deal has some change, if only none")
 
   Sale {
@@ -59,7 +59,7 @@ fn settle(fair: Fair, deal: Deal, foresight: Size) -> Sale {
 }
 
 fn after_sale(take fair: Fair, offer: Offer, change: Coins) -> Fair {
-  fair.buy(offer, change) catch _ { panic("a listed deal can't be refused") }
+  fair.trade(offer, change) catch _ { panic("a listed deal can't be refused") }
   fair
 }
 

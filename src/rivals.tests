@@ -18,7 +18,9 @@ fn Fair.wait_for(edit self, day: Int, buyer: Trader) {
 
 fn choose_offer(fair: Fair, skill: Skill) -> Offer? { choose_deal(fair, skill)?.offer }
 
-fn offer(ware: Ware, payment: [Coin]) -> Offer { Offer { ware, payment: Coins.of(payment) } }
+fn offer(ware: Ware, payment: [Coin]) -> Offer {
+  Offer { aim: :buy(ware), payment: Coins.of(payment) }
+}
 
 test "a holder overpays to be rid of the coin" (skill: Skill) {
   fair = fair_with([[:two, :five, :eleven], [:two], [], []], :pip, [(:figs, 11)])
@@ -69,8 +71,8 @@ test "on the last turn, a trader takes the better ware, however poor a rival is"
 test "a trader drags the coin out, so that it comes home to someone else" (skill: Skill) {
   var fair = fair_with([[], [:five, :eleven], [], []], :mab, [(:nails, 13), (:ribbon, 13)])
   fair.wait_for(2, :mab)
-  fair.buy(offer(:nails, [:cursed]), Coins.empty())
-  fair.buy(offer(:ribbon, [:cursed]), Coins.empty())
+  fair.trade(offer(:nails, [:cursed]), Coins.empty())
+  fair.trade(offer(:ribbon, [:cursed]), Coins.empty())
   fair.restock(Market.of([(:dice, 3), (:ink, 5)]))
   fair.wait_for(3, :mab)
   expect fair.ledger.home() == :mab
@@ -102,7 +104,7 @@ fn before_last_turn(held: [Purse; 4], cursed: Trader, edit rng: random.Rng) -> F
   while fair.buyer() != :osric {
     deals = fair.deals()
     if rng.choice(deals) is some(deal) {
-      fair.buy(deal.offer, deal.changes[rng.below(deal.changes.size)])
+      fair.trade(deal.offer, deal.changes[rng.below(deal.changes.size)])
     } else {
       fair.pass()
     }
@@ -114,7 +116,7 @@ fn before_last_turn(held: [Purse; 4], cursed: Trader, edit rng: random.Rng) -> F
 // Returns the fair as it ends, after one last sale or a pass.
 fn ending(take fair: Fair, deal: Deal?, skill: Skill) -> Fair {
   if deal is some(made) {
-    fair.buy(made.offer, choose_change(fair, made, skill))
+    fair.trade(made.offer, choose_change(fair, made, skill))
   } else {
     fair.pass()
   }
@@ -145,7 +147,7 @@ test "on the last turn, neither buyer nor seller misses a plainly better ending"
     expect not sold.is_better_for(fair.buyer(), chosen)
     for change in deal.changes {
       forced = ending(fair, Deal { ..deal, changes: [change] }, skill)
-      expect not forced.is_better_for(deal.offer.ware.seller, sold)
+      expect not forced.is_better_for(deal.offer.seller(), sold)
     }
   }
 }
@@ -158,7 +160,7 @@ fn sharp_trader_wins(seed: Int, sharp: Trader) -> Bool {
     if fair.is_dusk() {
       _ = setup.next_morning(edit fair, edit rng)
     } else if choose_deal(fair, if fair.buyer() == sharp { :sharp } else { :easy }) is some(deal) {
-      fair.buy(deal.offer, choose_change(fair, deal, :easy))
+      fair.trade(deal.offer, choose_change(fair, deal, :easy))
     } else {
       fair.pass()
     }

@@ -1,3 +1,6 @@
+import ./coins { Coin }
+import ./fair { Offer }
+
 test "the purses differ, and are worth the same but for the curse" (seed: u32) {
   var rng = random.new(seed)
   ledger = open_fair(edit rng).ledger
@@ -7,12 +10,12 @@ test "the purses differ, and are worth the same but for the curse" (seed: u32) {
   }
 }
 
-fn many_openings() -> List<Fair> {
-  List.filled_by(400, seed => {
-    var rng = random.new(seed)
-    open_fair(edit rng)
-  })
+fn opening(seed: Int) -> Fair {
+  var rng = random.new(seed)
+  open_fair(edit rng)
 }
+
+fn many_openings() -> List<Fair> { List.filled_by(400, seed => opening(seed)) }
 
 test "each trader is the coin's first owner in about a quarter of fairs" {
   fairs = many_openings()
@@ -48,4 +51,25 @@ test "the stalls are filled on days 4, 7 and 10" {
   }
 
   expect deliveries == [4, 7, 10]
+}
+
+fn Fair.swap(edit self, rival: Trader, payment: [Coin], change: [Coin]) {
+  @trade(Offer { aim: :swap(rival), payment: Coins.of(payment) }, Coins.of(change))
+}
+
+test "in fair 1, a swap moves its coins and nothing else" {
+  var fair = opening(1)
+  fair.swap(:wren, [:seven], [:two, :five])
+  expect fair.ledger.purse(:pip) == Coins.of([:two, :three, :five, :eleven])
+  expect fair.ledger.purse(:wren) == Coins.of([:three, :seven, :eleven])
+  expect Trader.all.all(trader => fair.score(trader) == 0) and fair.buyer() == :mab
+  expect fair.market == opening(1).market
+}
+
+test "in fairs 2 and 6, a swap that moves the cursed coin is recorded" {
+  var dragged = opening(2), forced = opening(6)
+  dragged.swap(:osric, [:five, :eleven], [:three, :cursed])
+  forced.swap(:osric, [:cursed], [:two, :eleven])
+  expect dragged.ledger.record == [:osric, :pip] and dragged.ledger.home() == :osric
+  expect forced.ledger.record == [:pip, :osric] and forced.ledger.home() == :pip
 }

@@ -1,7 +1,7 @@
 // The lines that the game prints.
 import unicode
 import ./coins { Coin, Coins }
-import ./fair { Deal, Fair, Night, Offer, bite, last_day, toll }
+import ./fair { Aim, Deal, Fair, Night, Offer, bite, last_day, toll }
 import ./ledger { Ledger, Refusal, Tender }
 import ./market { Ware }
 import ./traders { Trader }
@@ -92,19 +92,20 @@ pub fn record(ledger: Ledger, links: Size) -> Text {
   "Record: {owners.join(" > ")}*   (home: {ledger.home().title})"
 }
 
-// Tells of a sale that's about to be made.
-pub fn sale(fair: Fair, offer: Offer, change: Coins) -> List<Text> {
+// Tells of a sale or a swap that's about to be made.
+pub fn trade(fair: Fair, offer: Offer, change: Coins) -> List<Text> {
   require not fair.is_dusk()
 
   buyer = fair.buyer().title
-  seller = offer.ware.seller.title
+  seller = offer.seller().title
   price = offer.payment.value() - change.value()
   rest = if change.size() == 0 { "exactly" } else { "and gets {purse(change)} back" }
-  var lines: List<Text> = [
-    "{buyer} buys {seller}'s {offer.ware} (+{offer.ware.points}) for {price}: "
-      + "pays {purse(offer.payment)} {rest}.",
-  ]
+  deed = match offer.aim {
+    :buy(ware) => "buys {seller}'s {ware} (+{ware.points}) for {price}"
+    :swap(_) => "swaps with {seller}"
+  }
 
+  var lines: List<Text> = ["{buyer} {deed}: pays {purse(offer.payment)} {rest}."]
   if offer.payment.has_curse() {
     lines.push("  * {buyer} forces the cursed coin on {seller}!")
   }
@@ -113,7 +114,7 @@ pub fn sale(fair: Fair, offer: Offer, change: Coins) -> List<Text> {
     lines.push("  * The cursed coin comes out in {buyer}'s change!")
   }
 
-  if change.size() > offer.payment.size() and change == fair.ledger.purse(offer.ware.seller) {
+  if change.size() > offer.payment.size() and change == fair.ledger.purse(offer.seller()) {
     lines.push("  * That takes every coin that {seller} had.")
   }
 
@@ -124,23 +125,32 @@ pub fn sale(fair: Fair, offer: Offer, change: Coins) -> List<Text> {
 pub fn ways(fair: Fair, only: Ware?) -> List<Text> {
   require not fair.is_dusk()
 
-  deals = fair.deals().filter(deal => only is none or deal.offer.ware == only)
+  deals = fair.deals()
+    .filter(deal => only is none or (only is some(ware) and deal.offer.aim == :buy(ware)))
   if deals.is_empty() { return ["You have no way to buy that."] }
-  in_order = deals.sorted_by(deal => (Int(deal.offer.ware), deal.offer.payment.value()))
+  in_order = deals.sorted_by(deal => (place(deal.offer.aim), deal.offer.payment.value()))
   columns(in_order.map(deal => way(deal)), [])
+}
+
+// The wares come first, and then the rivals to swap with.
+fn place(aim: Aim) -> Int {
+  match aim {
+    :buy(ware) => Int(ware)
+    :swap(rival) => Ware.all.size + Int(rival)
+  }
 }
 
 fn way(deal: Deal) -> List<Text> {
   Deal { offer, changes } = deal
   back = changes.map(change => purse(change)).join(" or ")
   var row: List<Text> = [
-    "  {buy_command(offer)}",
-    "+{offer.ware.points}",
+    "  {command(offer)}",
+    "+{offer.points()}",
     if changes[0].size() == 0 { "exact" } else { "get {back}" },
   ]
 
   if offer.payment.has_curse() {
-    row.push("curses {offer.ware.seller.title}")
+    row.push("curses {offer.seller().title}")
   } else if changes.all(change => change.has_curse()) {
     row.push("drags the coin out")
   } else if changes.any(change => change.has_curse()) {
@@ -151,10 +161,15 @@ fn way(deal: Deal) -> List<Text> {
 }
 
 pub fn hint(best: Deal?) -> Text {
-  "Hint: {if best is some(deal) { buy_command(deal.offer) } else { "pass" }}"
+  "Hint: {if best is some(deal) { command(deal.offer) } else { "pass" }}"
 }
 
-fn buy_command(offer: Offer) -> Text { "buy {offer.ware} {purse(offer.payment)}" }
+fn command(offer: Offer) -> Text {
+  match offer.aim {
+    :buy(ware) => "buy {ware} {purse(offer.payment)}"
+    :swap(rival) => "swap {rival} {purse(offer.payment)}"
+  }
+}
 
 pub fn refusal(ledger: Ledger, tender: Tender, reason: Refusal) -> Text {
   paid = tender.payment.value()
@@ -175,16 +190,20 @@ pub fn refusal(ledger: Ledger, tender: Tender, reason: Refusal) -> Text {
 pub fn change_menu(fair: Fair, deal: Deal) -> List<Text> {
   require not fair.is_dusk()
 
-  Offer { ware, payment } = deal.offer
+  Offer { aim, payment } = deal.offer
   var rows = List<List<Text>>()
   for index, change in deal.changes {
-    left = fair.ledger.purse(ware.seller).minus(change).plus(payment)
+    left = fair.ledger.purse(deal.offer.seller()).minus(change).plus(payment)
     rows.push(["  {index + 1})", "give {purse(change)}", "leaving you {purse(left)}"])
   }
 
   owed = deal.changes[0].value()
-  ["{fair.buyer().title} pays {purse(payment)} for your {ware}, and you owe {owed} in change:"]
-    + columns(rows, [])
+  demand = match aim {
+    :buy(ware) => "pays {purse(payment)} for your {ware}, and you owe {owed} in change"
+    :swap(_) => "hands you {purse(payment)}, and you owe {owed} in other coins"
+  }
+
+  ["{fair.buyer().title} {demand}:"] + columns(rows, [])
 }
 
 pub fn pass(fair: Fair) -> Text {

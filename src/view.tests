@@ -18,8 +18,8 @@ test "the board shows every purse and stall" {
 }
 
 test "a sale tells who got the coin, and whose purse was stripped" {
-  offer = Offer { ware: :eggs, payment: Coins.of([:cursed]) }
-  expect sale(sample(), offer, Coins.of([:two, :two, :three])) == [
+  offer = Offer { aim: :buy(:eggs), payment: Coins.of([:cursed]) }
+  expect trade(sample(), offer, Coins.of([:two, :two, :three])) == [
     "Pip buys Mab's eggs (+2) for 6: pays 13* and gets 2 2 3 back.",
     "  * Pip forces the cursed coin on Mab!",
     "  * That takes every coin that Mab had.",
