@@ -63,6 +63,9 @@ pub fn Ledger.home(self) -> Trader {
 // Returns that owner's place in the record.
 pub fn Ledger.home_link(self) -> Size { max(@record.size - 1 - jump_length, 0) }
 
+// Returns the owner that would be the coin's home once it had changed hands, to whomever.
+pub fn Ledger.next_home(self) -> Trader { @record[max(@record.size - jump_length, 0)] }
+
 spec fn Ledger.minted(self, coin: Coin) -> Int {
   @purse(:pip).count(coin)
     + @purse(:mab).count(coin)
@@ -127,6 +130,11 @@ pub fn Ledger.trade(edit self, tender: Tender, change: Coins) {
   }
 
   claim every coin: Coin { @minted(coin) == (old self).minted(coin) }
+
+  // If the cursed coin moves, the record then points to the home that was foretold.
+  claim if succeeds and (tender.payment.has_curse() or change.has_curse()) {
+    @home() == (old self).next_home()
+  }
 
   @check_payment(tender)
   Tender { buyer, seller, payment, .. } = tender

@@ -129,7 +129,7 @@ pub fn ways(fair: Fair, only: Ware?) -> List<Text> {
     .filter(deal => only is none or (only is some(ware) and deal.offer.aim == :buy(ware)))
   if deals.is_empty() { return ["You have no way to buy that."] }
   in_order = deals.sorted_by(deal => (place(deal.offer.aim), deal.offer.payment.value()))
-  columns(in_order.map(deal => way(deal)), [])
+  columns(in_order.map(deal => way(deal, fair.ledger.next_home())), [])
 }
 
 // The wares come first, and then the rivals to swap with.
@@ -140,7 +140,8 @@ fn place(aim: Aim) -> Int {
   }
 }
 
-fn way(deal: Deal) -> List<Text> {
+// `home` is where the record would point if the deal moved the cursed coin.
+fn way(deal: Deal, home: Trader) -> List<Text> {
   Deal { offer, changes } = deal
   back = changes.map(change => purse(change)).join(" or ")
   var row: List<Text> = [
@@ -150,11 +151,11 @@ fn way(deal: Deal) -> List<Text> {
   ]
 
   if offer.payment.has_curse() {
-    row.push("curses {offer.seller().title}")
+    row.push("curses {offer.seller().title} (home: {home.title})")
   } else if changes.all(change => change.has_curse()) {
-    row.push("drags the coin out")
+    row.push("drags the coin out (home: {home.title})")
   } else if changes.any(change => change.has_curse()) {
-    row.push("risks the coin")
+    row.push("risks the coin (home: {home.title})")
   }
 
   row

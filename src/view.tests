@@ -6,6 +6,13 @@ fn sample() -> Fair {
   Fair.new(Ledger.new(purses, :pip), Market.of([(:twine, 4), (:eggs, 6), (:figs, 11)]))
 }
 
+fn Ledger.hand_curse_to(edit self, owners: [Trader]) {
+  for seller in owners {
+    payment = Coins.of([:cursed])
+    @trade(Tender { buyer: @holder(), seller, terms: :sale(13), payment }, Coins.empty())
+  }
+}
+
 test "the board shows every purse and stall" {
   expect board(sample(), :pip) == [
     "             Score  Purse    Stall: price (+points)",
@@ -28,14 +35,7 @@ test "a sale tells who got the coin, and whose purse was stripped" {
 
 test "a long record is cut at the front, and marks the coin's home" {
   var ledger = sample().ledger
-  for seller in [Trader.mab, Trader.osric, Trader.wren] {
-    payment = Coins.of([:cursed])
-    ledger.trade(
-      Tender { buyer: ledger.holder(), seller, terms: :sale(13), payment },
-      Coins.empty(),
-    )
-  }
-
+  ledger.hand_curse_to([:mab, :osric, :wren])
   expect record(ledger, 3) == "Record: ... > [Mab] > Osric > Wren*   (home: Mab)"
   expect record(ledger, 4) == "Record: Pip > [Mab] > Osric > Wren*   (home: Mab)"
 }
@@ -49,14 +49,28 @@ test "the ways say where the coin may go" {
   market = Market.of([(:figs, 5), (:honey, 3)])
   expect ways(Fair.new(Ledger.new(purses, :mab), market), none) == [
     "  buy figs 7      +3  get 2",
-    "  buy figs 7 11   +3  get 2 11 or 13*  risks the coin",
-    "  buy honey 7 11  +4  get 2 13*        drags the coin out",
+    "  buy figs 7 11   +3  get 2 11 or 13*  risks the coin (home: Mab)",
+    "  buy honey 7 11  +4  get 2 13*        drags the coin out (home: Mab)",
   ]
 
   expect ways(sample(), :figs) == [
-    "  buy figs 13*    +3  get 2      curses Mab",
-    "  buy figs 2 13*  +3  get 2 2    curses Mab",
-    "  buy figs 5 13*  +3  get 2 2 3  curses Mab",
+    "  buy figs 13*    +3  get 2      curses Mab (home: Pip)",
+    "  buy figs 2 13*  +3  get 2 2    curses Mab (home: Pip)",
+    "  buy figs 5 13*  +3  get 2 2 3  curses Mab (home: Pip)",
   ]
   expect ways(sample(), each(Ware.twine, Ware.ink)) == ["You have no way to buy that."]
+}
+
+// The record is [Wren] > Mab > Osric*, and Osric's ink costs 3.
+fn after_two_moves() -> Fair {
+  osrics = Coins.of([:two, :three, :seven, :seven])
+  var ledger = Ledger.new([Coins.of([:five, :eleven]), Coins.empty(), osrics, Coins.empty()], :wren)
+  ledger.hand_curse_to([:mab, :osric])
+  Fair.new(ledger, Market.of([(:ink, 3)]))
+}
+
+test "the ways name the home that the coin would have after its move" {
+  fair = after_two_moves()
+  expect record(fair.ledger, 6) == "Record: [Wren] > Mab > Osric*   (home: Wren)"
+  expect ways(fair, :ink).last() == "  buy ink 5 11  +3  get 13*  drags the coin out (home: Mab)"
 }

@@ -189,6 +189,8 @@ class Audit:
                     else ["drags the coin out"] if all(cursed)
                     else ["risks the coin"] * any(cursed)
                 )
+                home = (self.record + ["its next owner"])[-3:][0]
+                warning = [f"{words} (home: {home})" for words in warning]
                 back = ["exact"] if changes == {()} else sorted(map(faces, changes))
                 command = f"buy {ware} {faces(payment)}"
                 expected.append([command, f"+{POINTS[ware]}", back, *warning])
