@@ -8,7 +8,7 @@ pub type Command =
   | offer(Offer)
   | pass
   | pick(Int)  // one of the numbered ways to make change
-  | ways(Ware?)
+  | ways(Aim?)
   | hint
   | look
   | record
@@ -28,11 +28,13 @@ pub fn parse(line: Str) -> Command {
   words = lower.words().list()
   match words {
     ["ways"] => :ways(none)
-    ["ways", ware] | ["buy", ware] => :ways(parse_ware(ware))
+    ["ways", name] if Trader.from_name(name) is some(rival) => :ways(Aim.swap(rival))
+    ["ways", ware] | ["buy", ware] => :ways(Aim.buy(parse_ware(ware)))
     ["buy", ware, ..] => :offer(parse_offer(:buy(parse_ware(ware)), words[2..]))
     ["buy"] => fail Mistake.no_payment
-    ["swap", rival, _, ..] => :offer(parse_offer(:swap(parse_rival(rival)), words[2..]))
-    ["swap", ..] => fail Mistake.unknown_rival
+    ["swap", rival] => :ways(Aim.swap(parse_rival(rival)))
+    ["swap", rival, ..] => :offer(parse_offer(:swap(parse_rival(rival)), words[2..]))
+    ["swap"] => fail Mistake.unknown_rival
     ["pass"] => :pass
     ["hint"] => :hint
     ["look"] => :look

@@ -16,7 +16,11 @@ test "a swap names a rival in any case, and its coins as a purchase does" {
 }
 
 test "buying without coins asks for the ways to pay" {
-  expect parse(each("buy figs", "ways figs")) == :ways(Ware.figs)
+  expect parse(each("buy figs", "ways figs")) == :ways(Aim.buy(:figs))
+}
+
+test "swapping without coins asks for the ways to swap" {
+  expect parse(each("swap wren", "ways Wren")) == :ways(Aim.swap(:wren))
 }
 
 test "each mistake is named" {

@@ -42,6 +42,8 @@ pub fn Offer.seller(self) -> Trader {
   }
 }
 
+pub fn Offer.is_purchase(self) -> Bool { @aim is :buy(_) }
+
 pub fn Offer.points(self) -> Int {
   if @aim is :buy(ware) { ware.points } else { 0 }
 }
@@ -150,20 +152,31 @@ pub spec fn Fair.is_listed(self, offer: Offer, deals: [Deal]) -> Bool {
   }
 }
 
-// Works through the buyer's possible payments, and returns those that would buy something. The
-// computer traders call this thousands of times a turn, so it goes through each purse just once.
+// Returns every purchase that the buyer could make, and then every swap.
 pub fn Fair.deals(self) -> List<Deal> {
   require not @is_dusk()
   claim every deal in result { @is_deal(deal) }
   claim every offer: Offer { @is_listed(offer, result) }
   claim result.is_empty() == @is_stuck()
 
+  @purchases() + @swaps()
+}
+
+// Works through the buyer's possible payments, and returns those that would buy something. The
+// computer traders call this thousands of times a turn, so it goes through each purse just once.
+fn Fair.purchases(self) -> List<Deal> {
+  require not @is_dusk()
+  claim every deal in result { @is_deal(deal) }
+  claim every offer: Offer {
+    if offer.aim is :buy(_) { @is_listed(offer, result) }
+  }
+
   payments = @ledger.purse(@buyer()).handfuls()
   var deals = List<Deal>()
   for sellers_done, seller in Trader.all {
     invariant every deal in deals { @is_deal(deal) }
     invariant every offer: Offer {
-      if Int(offer.seller()) < sellers_done { @is_listed(offer, deals) }
+      if offer.aim is :buy(_) and Int(offer.seller()) < sellers_done { @is_listed(offer, deals) }
     }
 
     if seller == @buyer() { continue }
@@ -172,7 +185,7 @@ pub fn Fair.deals(self) -> List<Deal> {
     for wares_done, (ware, price) in stall {
       invariant every deal in deals { @is_deal(deal) }
       invariant every offer: Offer {
-        if Int(offer.seller()) < sellers_done
+        if (offer.aim is :buy(_) and Int(offer.seller()) < sellers_done)
             or stall[..wares_done].any(lot => offer.aim == :buy(lot.0)) {
           @is_listed(offer, deals)
         }
@@ -183,7 +196,7 @@ pub fn Fair.deals(self) -> List<Deal> {
       for payments_done, payment in payments {
         invariant every deal in deals { @is_deal(deal) }
         invariant every offer: Offer {
-          if Int(offer.seller()) < sellers_done
+          if (offer.aim is :buy(_) and Int(offer.seller()) < sellers_done)
               or stall[..wares_done].any(lot => offer.aim == :buy(lot.0))
               or (offer.aim == :buy(ware) and payments[..payments_done].has(offer.payment)) {
             @is_listed(offer, deals)
@@ -199,6 +212,31 @@ pub fn Fair.deals(self) -> List<Deal> {
 
         prove @is_deal(Deal { offer: Offer { aim: :buy(ware), payment }, changes })
         deals.push(Deal { offer: Offer { aim: :buy(ware), payment }, changes })
+      }
+    }
+  }
+
+  deals
+}
+
+// Returns the handfuls of the buyer's coins that a rival could match in other coins.
+fn Fair.swaps(self) -> List<Deal> {
+  require not @is_dusk()
+  claim every deal in result { @is_deal(deal) }
+  claim every offer: Offer {
+    if offer.aim is :swap(_) { @is_listed(offer, result) }
+  }
+
+  payments = @ledger.purse(@buyer()).handfuls()
+  var deals = List<Deal>()
+  for rival in Trader.all {
+    if rival == @buyer() { continue }
+    handfuls = @ledger.purse(rival).handfuls()
+    for payment in payments {
+      worth = payment.value()
+      changes = handfuls.filter(change => change.value() == worth and not change.overlaps(payment))
+      if worth > 0 and changes.size > 0 {
+        deals.push(Deal { offer: Offer { aim: :swap(rival), payment }, changes })
       }
     }
   }

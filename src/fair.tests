@@ -112,9 +112,9 @@ test "the list of deals agrees with asking the ledger about each payment" (
   purses = [ordinary(held[0]), ordinary(held[1]), ordinary(held[2]), ordinary(held[3])]
   fair = Fair.new(Ledger.new(purses, first_owner), Market.deliver(edit rng))
   var expected = List<Deal>()
-  for ware in Ware.all {
+  for aim in Ware.all.map(ware => Aim.buy(ware)) + Trader.all.map(rival => Aim.swap(rival)) {
     for payment in fair.ledger.purse(:pip).handfuls() {
-      offer = Offer { aim: :buy(ware), payment }
+      offer = Offer { aim, payment }
       changes = fair.ledger.change_choices(fair.tender(offer)) catch ledger.Refusal(_) { continue }
       expected.push(Deal { offer, changes })
     }

@@ -107,6 +107,30 @@ test "a swap can drag the coin out, force it on a rival or strip a purse" with s
   })
 }
 
+test "the ways list the swaps after the purchases, or those with one rival" with scenarios {
+  with_game(() => {
+    lines = replies("ways\n")
+    expect lines[..19].all(line => line.starts_with("  buy "))
+    expect lines[19..] == [
+      "  swap mab 7        +0  get 2 5",
+      "  swap mab 3 11     +0  get 2 5 7 or 7 7",
+      "  swap osric 3 11   +0  get 7 7",
+      "  swap wren 7       +0  get 2 5",
+      farewell,
+    ]
+
+    expect replies("ways osric\n", seed: 2) == [
+      "  swap osric 5 5   +0  get 3 7",
+      "  swap osric 5 11  +0  get 3 13*  drags the coin out (home: Osric)",
+      farewell,
+    ]
+
+    expect replies("ways osric\n", seed: 6)
+      .has("  swap osric 13*    +0  get 2 11      curses Osric (home: Pip)")
+    expect replies("swap pip\n") == ["You have no way to swap with Pip.", farewell]
+  })
+}
+
 test "a ware that has gone can't be bought" with scenarios {
   with_game(() => {
     expect replies("buy figs 7\nbuy figs 7\n").has("Mab has sold out of figs.")
@@ -115,25 +139,24 @@ test "a ware that has gone can't be bought" with scenarios {
 
 test "the player must make change, and chooses how" with scenarios {
   with_game(() => {
-    lines = replies("pass\n".repeat(7) + "0\n3\n2\n")
-    menu =
-      lines.find("Osric pays 3 7 for your candles, and you owe 5 in change:") else panic("no menu")
+    lines = replies("pass\npass\n0\n3\n2\n", seed: 20)
+    menu = lines.find("Osric pays 7 for your twine, and you owe 5 in change:") else panic("no menu")
 
     expect lines[menu + 1..menu + 3] == [
-      "  1)  give 2 3  leaving you 2 3 5 7 7 7 11",
-      "  2)  give 5    leaving you 2 2 3 3 7 7 7 11",
+      "  1)  give 2 3  leaving you 3 5 7 7 11 13*",
+      "  2)  give 5    leaving you 2 3 3 7 7 11 13*",
     ]
 
     expect lines.count(line => line == "A seller must make change when they can.") == 3
-    expect lines.has("Osric buys Pip's candles (+3) for 5: pays 3 7 and gets 5 back.")
+    expect lines.has("Osric buys Pip's twine (+2) for 2: pays 7 and gets 5 back.")
   })
 }
 
 test "a seller's hint names one of the ways, and leaves the choice open" with scenarios {
   with_game(() => {
-    lines = replies("pass\n".repeat(6) + "hint\n2\n")
+    lines = replies("pass\nhint\n2\n", seed: 20)
     expect lines.count(line => line is "Hint: give 2 3" | "Hint: give 5") == 1
-    expect lines.has("Osric buys Pip's candles (+3) for 5: pays 3 7 and gets 5 back.")
+    expect lines.has("Osric buys Pip's twine (+2) for 2: pays 7 and gets 5 back.")
   })
 }
 

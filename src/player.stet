@@ -23,7 +23,7 @@ pub fn choose_deal(fair: Fair) -> Deal? {
     fair.is_deal(deal) and last ask returned command and command == :offer(deal.offer)
   }
 
-  // The turn is never given up for them, unless there's nothing that they could buy.
+  // The turn is never given up for them, unless there's nothing that they could buy or swap.
   claim if succeeds and result is none { fair.is_stuck() or last ask returned :pass }
   claim if fair.is_stuck() { succeeds and ask never called }
 
@@ -43,10 +43,10 @@ pub fn choose_deal(fair: Fair) -> Deal? {
 
   if fair.deals().is_empty() { return none }
   loop {
-    match ask(fair, "Your move? (buy WARE COINS, ways, hint, pass, help)") {
+    match ask(fair, "Your move? (buy WARE COINS, swap NAME COINS, ways, hint, pass, help)") {
       :offer(offer) => if propose(fair, offer) is some(deal) { return deal }
       :pass => return none
-      :ways(ware) => view.print(view.ways(fair, ware))
+      :ways(only) => view.print(view.ways(fair, only))
       :hint => Console.print(view.hint(rivals.choose_deal(fair, :sharp)))
       else => Console.print("Nobody is waiting for change.")
     }

@@ -18,8 +18,9 @@ pub fn choose_deal(fair: Fair, skill: Skill) -> Deal? {
   require not fair.is_dusk()
   claim if result is some(deal) { fair.is_deal(deal) }
 
-  sale = try best_sale(fair, skill.foresight)
-  fair.deals().first_where(deal => deal.offer == sale.offer) else panic("a sale comes from a deal")
+  trade = try best_trade(fair, skill.foresight)
+  fair.deals().first_where(deal => deal.offer == trade.offer)
+    else panic("a trade comes from a deal")
 }
 
 // Returns the change that the seller does best to give.
@@ -30,35 +31,44 @@ pub fn choose_change(fair: Fair, deal: Deal, skill: Skill) -> Coins {
 }
 
 // A deal with its change chosen, and what the buyer expects to come of it.
-type Sale { offer: Offer, change: Coins, buyers_lead: Int }
+type Trade { offer: Offer, change: Coins, buyers_lead: Int }
 
-fn best_sale(fair: Fair, foresight: Size) -> Sale? {
+fn best_trade(fair: Fair, foresight: Size) -> Trade? {
   var passed = fair
   passed.pass()
-  sales = fair.deals().map(deal => settle(fair, deal, foresight))
+  trades = fair.deals().map(deal => settle(fair, deal, foresight))
 
-  // Between sales that are as good, the plainer payment wins.
-  best = try sales.max_by(sale => (sale.buyers_lead, -sale.offer.payment.size()))
-  if best.buyers_lead < lead(play_on(passed, foresight), fair.buyer()) { return none }
+  // Between trades that are as good, a purchase wins, and then the plainer payment.
+  best = try trades.max_by(
+    trade => (trade.buyers_lead, trade.offer.is_purchase(), -trade.offer.payment.size())
+  )
+
+  // A swap is only worth making if it does better than a pass.
+  gain = best.buyers_lead - lead(play_on(passed, foresight), fair.buyer())
+  if gain < 0 or (gain == 0 and not best.offer.is_purchase()) { return none }
   best
 }
 
 // Works out which change the seller would give, since they choose it for their own good.
-fn settle(fair: Fair, deal: Deal, foresight: Size) -> Sale {
+fn settle(fair: Fair, deal: Deal, foresight: Size) -> Trade {
   claim deal.changes.has(result.change)
 
-  futures = deal.changes.map(change => play_on(after_sale(fair, deal.offer, change), foresight))
-  chosen = futures.find_max_by(future => lead(future, deal.offer.seller()))
+  futures =
+    deal.changes.map(change => (change, play_on(after_trade(fair, deal.offer, change), foresight)))
+
+  // A seller who could as well be rid of the coin later doesn't wait.
+  seller = deal.offer.seller()
+  chosen = futures.find_max_by(((change, future)) => (lead(future, seller), change.has_curse()))
     else panic("a deal has some change, if only none")
 
-  Sale {
+  Trade {
     offer: deal.offer,
     change: deal.changes[chosen],
-    buyers_lead: lead(futures[chosen], fair.buyer()),
+    buyers_lead: lead(futures[chosen].1, fair.buyer()),
   }
 }
 
-fn after_sale(take fair: Fair, offer: Offer, change: Coins) -> Fair {
+fn after_trade(take fair: Fair, offer: Offer, change: Coins) -> Fair {
   fair.trade(offer, change) catch _ { panic("a listed deal can't be refused") }
   fair
 }
@@ -73,8 +83,8 @@ fn play_on(take fair: Fair, turns: Size) -> Fair {
       _ = fair.spend_night()
     }
 
-    if best_sale(fair, 0) is some(sale) {
-      fair = after_sale(fair, sale.offer, sale.change)
+    if best_trade(fair, 0) is some(trade) {
+      fair = after_trade(fair, trade.offer, trade.change)
     } else {
       fair.pass()
     }

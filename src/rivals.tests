@@ -22,9 +22,24 @@ fn offer(ware: Ware, payment: [Coin]) -> Offer {
   Offer { aim: :buy(ware), payment: Coins.of(payment) }
 }
 
+fn swap_offer(rival: Trader, payment: [Coin]) -> Offer {
+  Offer { aim: :swap(rival), payment: Coins.of(payment) }
+}
+
+fn holder_beside_figs() -> Fair {
+  fair_with([[:two, :five, :eleven], [:two], [], []], :pip, [(:figs, 11)])
+}
+
 test "a holder overpays to be rid of the coin" (skill: Skill) {
-  fair = fair_with([[:two, :five, :eleven], [:two], [], []], :pip, [(:figs, 11)])
+  var fair = holder_beside_figs()
+  fair.wait_for(2, :pip)  // Mab has had her turn.
   expect choose_offer(fair, skill)?.payment.has_curse() == true
+}
+
+test "only a sharp holder sees that the coin would be swapped straight back" {
+  // Mab plays next, and would hand it over for Pip's 2 and 11.
+  expect choose_offer(holder_beside_figs(), :easy) == offer(:figs, [:cursed])
+  expect choose_offer(holder_beside_figs(), :sharp) == offer(:figs, [:eleven])
 }
 
 test "a seller slips the coin into the change" (skill: Skill) {
@@ -83,19 +98,58 @@ test "a trader drags the coin out, so that it comes home to someone else" (skill
 
 test "a sharp trader strips the purse that could have changed the coin" {
   // Mab has the coin and plays next. Her only way to spend it is to get 2 + 3 + 5 from Osric.
-  fair = fair_with([[:eleven, :three, :three], [], [:two, :three, :five], []], :mab, [
-    (:nails, 3),
-    (:ink, 6),
-  ])
+  lots: List<(Ware, Size)> = [(:nails, 3), (:ink, 7)]
+  var fair = fair_with([[:three, :eleven], [], [:two, :three, :five], []], :mab, lots)
+  trap = offer(:ink, [:three, :eleven])
+  expect choose_offer(fair, :sharp) == trap and choose_offer(fair, :easy) != trap
+  fair.trade(trap, Coins.of([:two, :five]))
+  expect fair.deals().is_empty()
+}
 
-  expect choose_offer(fair, :sharp) == offer(:ink, [:eleven])
+test "a sharp trader swaps for the coin that tomorrow's purchase needs" {
+  var fair = fair_with([[:five, :five], [:three, :seven], [], []], :wren, [(:kettle, 7)])
+  fair.wait_for(2, :pip)  // His next turn comes before Mab's.
+  expect choose_offer(fair, :sharp) == swap_offer(:mab, [:five, :five])
+}
+
+test "a trader passes if a swap would gain nothing" (skill: Skill) {
+  fair = fair_with([[:five, :five], [:three, :seven], [], []], :wren, [])
+  expect fair.deals().size == 1 and choose_offer(fair, skill) is none
+}
+
+test "a rival slips the coin into what they give back" (skill: Skill) {
+  fair = fair_with([[:five, :eleven], [:two, :three, :seven, :seven], [], []], :mab, [])
+  deal = fair.deals().first_where(each => each.offer == swap_offer(:mab, [:five, :eleven]))
+    else panic("Mab can match that")
+
+  expect deal.changes.size == 2
+  expect choose_change(fair, deal, skill) == Coins.of([:three, :cursed])
+}
+
+test "the fair's last move swaps the coin to someone that it will come home to" (skill: Skill) {
+  var fair = fair_with([[:seven], [], [:two, :eleven], [:seven]], :mab, [])
+  coin = [Coin.cursed]
+  change = Coins.of([:two, :eleven])
+  fair.wait_for(10, :mab)
+  fair.trade(swap_offer(:osric, coin), change)
+  fair.trade(swap_offer(:mab, coin), change)
+  fair.wait_for(11, :mab)
+  fair.trade(swap_offer(:osric, coin), change)
+  fair.wait_for(last_day, :osric)
+  expect fair.ledger.record == [:mab, :osric, :mab, :osric]
+  expect fair.ledger.purse(:osric) == Coins.of(coin) and fair.ledger.purse(:mab) == change
+
+  deal = choose_deal(fair, skill) else panic("Osric passed")
+  expect deal.offer == swap_offer(:mab, coin) and deal.changes == [change]
+  ended = ending(fair, deal, skill)
+  expect ended.score(:mab) == fair.score(:mab) - 7 and ended.score(:osric) == fair.score(:osric)
 }
 
 type Purse = List<Coin> where it.size <= 4
 
 fn ordinary(coins: [Coin]) -> List<Coin> { coins.filter(coin => coin != :cursed) }
 
-// Makes the last day's first three purchases at random, so that the coin may have a record.
+// Makes the last day's first three trades at random, so that the coin may have a record.
 fn before_last_turn(held: [Purse; 4], cursed: Trader, edit rng: random.Rng) -> Fair {
   purses = [ordinary(held[0]), ordinary(held[1]), ordinary(held[2]), ordinary(held[3])]
   var fair = fair_with(purses, cursed, [])
@@ -113,7 +167,7 @@ fn before_last_turn(held: [Purse; 4], cursed: Trader, edit rng: random.Rng) -> F
   fair
 }
 
-// Returns the fair as it ends, after one last sale or a pass.
+// Returns the fair as it ends, after one last trade or a pass.
 fn ending(take fair: Fair, deal: Deal?, skill: Skill) -> Fair {
   if deal is some(made) {
     fair.trade(made.offer, choose_change(fair, made, skill))

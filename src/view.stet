@@ -121,13 +121,16 @@ pub fn trade(fair: Fair, offer: Offer, change: Coins) -> List<Text> {
   lines
 }
 
-// Lists the payments that would buy one ware, or any if none is named.
-pub fn ways(fair: Fair, only: Ware?) -> List<Text> {
+// Lists the payments that would work for one ware or one rival, or for all if none is named.
+pub fn ways(fair: Fair, only: Aim?) -> List<Text> {
   require not fair.is_dusk()
 
-  deals = fair.deals()
-    .filter(deal => only is none or (only is some(ware) and deal.offer.aim == :buy(ware)))
-  if deals.is_empty() { return ["You have no way to buy that."] }
+  deals = fair.deals().filter(deal => only is none or deal.offer.aim == only)
+  if deals.is_empty() {
+    wish = if only is some(:swap(rival)) { "swap with {rival.title}" } else { "buy that" }
+    return ["You have no way to {wish}."]
+  }
+
   in_order = deals.sorted_by(deal => (place(deal.offer.aim), deal.offer.payment.value()))
   columns(in_order.map(deal => way(deal, fair.ledger.next_home())), [])
 }
@@ -211,12 +214,12 @@ pub fn pass(fair: Fair) -> Text {
   require not fair.is_dusk()
   claim result
     == if fair.is_stuck() {
-      "{fair.buyer().title} can't buy anything."
+      "{fair.buyer().title} can't buy or swap."
     } else {
       "{fair.buyer().title} passes."
     }
 
-  "{fair.buyer().title} {if fair.deals().is_empty() { "can't buy anything" } else { "passes" }}."
+  "{fair.buyer().title} {if fair.deals().is_empty() { "can't buy or swap" } else { "passes" }}."
 }
 
 pub fn night(spent: Night) -> List<Text> {

@@ -53,12 +53,12 @@ test "the ways say where the coin may go" {
     "  buy honey 7 11  +4  get 2 13*        drags the coin out (home: Mab)",
   ]
 
-  expect ways(sample(), :figs) == [
+  expect ways(sample(), Aim.buy(:figs)) == [
     "  buy figs 13*    +3  get 2      curses Mab (home: Pip)",
     "  buy figs 2 13*  +3  get 2 2    curses Mab (home: Pip)",
     "  buy figs 5 13*  +3  get 2 2 3  curses Mab (home: Pip)",
   ]
-  expect ways(sample(), each(Ware.twine, Ware.ink)) == ["You have no way to buy that."]
+  expect ways(sample(), Aim.buy(each(Ware.twine, Ware.ink))) == ["You have no way to buy that."]
 }
 
 // The record is [Wren] > Mab > Osric*, and Osric's ink costs 3.
@@ -72,5 +72,8 @@ fn after_two_moves() -> Fair {
 test "the ways name the home that the coin would have after its move" {
   fair = after_two_moves()
   expect record(fair.ledger, 6) == "Record: [Wren] > Mab > Osric*   (home: Wren)"
-  expect ways(fair, :ink).last() == "  buy ink 5 11  +3  get 13*  drags the coin out (home: Mab)"
+  expect ways(fair, Aim.buy(:ink)).last()
+    == "  buy ink 5 11  +3  get 13*  drags the coin out (home: Mab)"
+  expect ways(fair, Aim.swap(:osric)).last()
+    == "  swap osric 5 11  +0  get 2 7 7 or 3 13*  risks the coin (home: Mab)"
 }

@@ -2,8 +2,8 @@
 """Plays the built game through pipes, and checks what it prints against books kept here.
 
 The books follow the rules in README.md and share nothing with the program. The player asks
-for the ways to pay at each turn, and makes random offers, most of which must be refused. Some fairs
-are only watched.
+for the ways to pay at each turn, and makes random offers and swaps, most of which must be refused.
+Some fairs are only watched.
 """
 import os
 import random
@@ -12,7 +12,7 @@ import signal
 import subprocess
 from collections import Counter
 from copy import deepcopy
-from functools import partial
+from functools import cache, partial
 from itertools import combinations
 
 CURSED = 13
@@ -36,7 +36,11 @@ def value(purse):
 
 
 def handfuls(purse):
-    held = sorted(purse.elements())
+    return subsets(tuple(sorted(purse.elements())))
+
+
+@cache
+def subsets(held):
     return {part for size in range(len(held) + 1) for part in combinations(held, size)}
 
 
@@ -63,12 +67,32 @@ def offers(buyer, purses, prices):
                     yield ware, payment, {change for change in changes if sum(change) == owed}
 
 
+def ways_to_swap(purse, payment):
+    return {way for way in ways_to_make(purse, sum(payment)) if not set(way) & set(payment)}
+
+
+def swaps(trader, purses):
+    """Yields each rival and handful that the trader could offer, with the ways to match it."""
+    for rival in STALLS:
+        if rival != trader:
+            for payment in sorted(handfuls(purses[trader]) - {()}):
+                yield rival, payment, ways_to_swap(purses[rival], payment)
+
+
+def moves(trader, purses, prices):
+    """Yields each offer and swap as its command, other trader, points, payment and changes."""
+    for ware, payment, changes in offers(trader, purses, prices):
+        yield f"buy {ware}", SELLER[ware], POINTS[ware], payment, changes
+    for rival, payment, changes in swaps(trader, purses):
+        yield f"swap {rival.lower()}", rival, 0, payment, changes
+
+
 class Audit:
     def __init__(self, seed, is_watching, seen):
         self.dice, self.is_watching, self.seen = random.Random(seed), is_watching, seen
         self.purses, self.scores, self.record = {}, Counter(), []
         self.prices, self.sold = {}, set()  # since the last delivery
-        self.day, self.expected = 0, None
+        self.day, self.expected, self.news = 0, None, []
         self.waiting, self.passes, self.rows = [], [], 0  # today
         self.questions, self.reply, self.judge_reply = [], [], None
         self.menu, self.chosen_change = [], None
@@ -118,35 +142,50 @@ class Audit:
 
     def judge_passes(self):
         for name, words, purses, sold in self.passes:
-            could_buy = any(changes for *_, changes in offers(name, purses, self.for_sale(sold)))
-            assert could_buy == (words == "passes"), f"{name} {words}"
+            could_move = any(changes for *_, changes in moves(name, purses, self.for_sale(sold)))
+            assert could_move == (words == "passes"), f"{name} {words}"
             self.seen[f"{name} {words}"] += 1
         self.passes = []
 
     def sale(self, buyer, seller, ware, points, price, payment, change):
-        self.take_turn(buyer)
         payment, change = coins(payment), coins(change or "")
         assert value(payment) - value(change) == int(price)
-        assert not payment - self.purses[buyer] and not change - self.purses[seller]
-        assert buyer != seller == SELLER[ware] and ware not in self.sold
+        assert seller == SELLER[ware] and ware not in self.sold
         self.see_price(ware, points, price)
+        self.trade(buyer, seller, payment, change, ways_to_make(self.purses[seller], value(change)))
+        self.sold.add(ware)
+        self.scores[buyer] += int(points)
+        self.won[buyer] += int(points)
+
+    def swap(self, trader, rival, payment, change):
+        payment, change = coins(payment), coins(change)
+        assert value(payment) == value(change) > 0 and not payment & change
+        choices = ways_to_swap(self.purses[rival], list(payment.elements()))
+        self.trade(trader, rival, payment, change, choices)
+        self.seen[f"{trader} swaps"] += 1
+        self.seen.update(forced_by_swap=payment[CURSED], dragged_by_swap=change[CURSED])
+
+    def trade(self, buyer, seller, payment, change, choices):
+        self.take_turn(buyer)
+        assert buyer != seller
+        assert not payment - self.purses[buyer] and not change - self.purses[seller]
         if self.chosen_change is not None:
             assert seller == "Pip" and change == self.chosen_change
         elif seller == "Pip" and not self.is_watching:
-            assert len(ways_to_make(self.purses[seller], value(change))) == 1
+            assert len(choices) == 1
         self.chosen_change = None
-        self.sold.add(ware)
+        is_stripped = change == self.purses[seller] and change.total() > payment.total()
         self.purses[buyer] += change
         self.purses[buyer] -= payment
         self.purses[seller] += payment
         self.purses[seller] -= change
         self.record += [seller] * payment[CURSED] + [buyer] * change[CURSED]
-        self.scores[buyer] += int(points)
-        self.won[buyer] += int(points)
         if payment[CURSED]:
-            self.expected = f"  * {buyer} forces the cursed coin on {seller}!"
-        elif change[CURSED]:
-            self.expected = f"  * The cursed coin comes out in {buyer}'s change!"
+            self.news.append(f"  * {buyer} forces the cursed coin on {seller}!")
+        if change[CURSED]:
+            self.news.append(f"  * The cursed coin comes out in {buyer}'s change!")
+        if is_stripped:
+            self.news.append(f"  * That takes every coin that {seller} had.")
         self.seen.update(forced=payment[CURSED], dragged=change[CURSED])
 
     def night(self, day, holder):
@@ -176,36 +215,39 @@ class Audit:
         assert set(winners.split(" and ")) == {n for n in self.purses if self.scores[n] == best}
         self.seen["finished"] += 1
 
-    def pips_offers(self):
-        return list(offers("Pip", self.purses, self.for_sale(self.sold)))
+    def pips_moves(self):
+        return list(moves("Pip", self.purses, self.for_sale(self.sold)))
 
     def judge_ways(self, only, lines):
         expected = []
-        for ware, payment, changes in self.pips_offers():
-            if changes and only in (None, ware):
+        for verb, other, points, payment, changes in self.pips_moves():
+            if changes and only in (None, verb.split()[1]):
                 cursed = [CURSED in change for change in changes]
                 warning = (
-                    [f"curses {SELLER[ware]}"] if CURSED in payment
+                    [f"curses {other}"] if CURSED in payment
                     else ["drags the coin out"] if all(cursed)
                     else ["risks the coin"] * any(cursed)
                 )
                 home = (self.record + ["its next owner"])[-3:][0]
                 warning = [f"{words} (home: {home})" for words in warning]
                 back = ["exact"] if changes == {()} else sorted(map(faces, changes))
-                command = f"buy {ware} {faces(payment)}"
-                expected.append([command, f"+{POINTS[ware]}", back, *warning])
+                expected.append([f"{verb} {faces(payment)}", f"+{points}", back, *warning])
                 self.seen["way of more than 5 coins"] += len(payment) > 5
         if not expected:
-            assert lines == ["You have no way to buy that."]
+            wish = "buy that" if only in SELLER else f"swap with {only.title()}"
+            assert lines == [f"You have no way to {wish}."]
             return
         listed = [cells(line) for line in lines]
         for row in listed:
             row[2] = sorted(row[2].removeprefix("get ").split(" or "))
         assert sorted(listed) == sorted(expected), f"ways {only or ''}"
+        names = list(SELLER) + ["mab", "osric", "wren"]
+        places = [(names.index(row[0].split()[1]), value(coins(row[0]))) for row in listed]
+        assert places == sorted(places)
 
     def judge_hint(self, lines):
-        moves = [f"buy {ware} {faces(paid)}" for ware, paid, works in self.pips_offers() if works]
-        assert lines in [[f"Hint: {move}"] for move in moves + ["pass"]]
+        allowed = [f"{verb} {faces(paid)}" for verb, *_, paid, works in self.pips_moves() if works]
+        assert lines in [[f"Hint: {move}"] for move in allowed + ["pass"]]
 
     def judge_record(self, lines):
         assert lines == [self.record_line(len(self.record))]
@@ -233,20 +275,45 @@ class Audit:
             return None
         return f"buy {ware} {faces(payment.elements())}"
 
+    def wild_swap(self):
+        """Draws any swap, which may or may not work."""
+        rival = self.dice.choice(list(STALLS))
+        payment = self.dice.choices([2, 3, 5, 7, 11, CURSED], k=self.dice.randint(1, 2))
+        if rival == "Pip":
+            self.expected = "You can't swap with yourself."
+        elif Counter(payment) - self.purses["Pip"]:
+            self.expected = "You don't have those coins."
+        else:
+            return self.offer_swap(rival, payment)
+        return f"swap {rival} {faces(payment)}"
+
+    def offer_swap(self, rival, payment):
+        if ways_to_swap(self.purses[rival], payment):
+            self.expected = f"Pip swaps with {rival}: pays {faces(payment)} and gets "
+        else:
+            held = faces(self.purses[rival].elements()) or "nothing"
+            self.expected = f"{rival} can't make {sum(payment)} in other coins from {held}."
+            self.seen["swap refused"] += 1
+        return f"swap {rival} {faces(payment)}"
+
     def move(self):
         assert self.waiting[0] == "Pip"
-        affordable = self.pips_offers()
+        affordable = self.pips_moves()
         assert any(changes for *_, changes in affordable)
         if self.questions:
             question, self.judge_reply = self.questions.pop()
             return question
         if self.dice.random() < 0.2 and (offer := self.wild_offer()):
             return offer
+        if self.dice.random() < 0.1:
+            return self.wild_swap()
         if self.dice.random() < 0.05:
             self.expected = "Pip passes."
             return "pass"
-        ware, payment, works = self.dice.choice(affordable)
-        seller = SELLER[ware]
+        verb, seller, _, payment, works = self.dice.choice(affordable)
+        if verb.startswith("swap"):
+            return self.offer_swap(seller, payment)
+        ware = verb.removeprefix("buy ")
         bought = f"Pip buys {seller}'s {ware} (+{POINTS[ware]}) for {self.prices[ware]}"
         self.expected = f"{bought}: pays {faces(payment)} " if works else f"{seller} can't make"
         self.seen["bought" if works else "refused"] += 1
@@ -254,9 +321,11 @@ class Audit:
 
     def plan_questions(self):
         ware = self.dice.choice(list(SELLER))
+        rival = self.dice.choice(list(STALLS)).lower()
         self.questions = [
             ("ways", partial(self.judge_ways, None)),
             (f"ways {ware}", partial(self.judge_ways, ware)),
+            (f"{self.dice.choice(['ways', 'swap'])} {rival}", partial(self.judge_ways, rival)),
             ("hint", self.judge_hint),
             ("record", self.judge_record),
         ]
@@ -264,15 +333,19 @@ class Audit:
     def choose_change(self, count):
         (paid, ware, owed), *rows = self.menu
         purse = self.purses["Pip"]
-        self.see_price(ware, POINTS[ware], value(coins(paid)) - int(owed))
+        if ware:
+            self.see_price(ware, POINTS[ware], value(coins(paid)) - int(owed))
+            ways = ways_to_make(purse, int(owed))
+        else:
+            assert value(coins(paid)) == int(owed)
+            ways = ways_to_swap(purse, list(coins(paid).elements()))
         assert [int(number) for number, *_ in rows] == list(range(1, count + 1)) and count > 1
-        ways = ways_to_make(purse, int(owed))
         assert sorted(give for _, give, _ in rows) == sorted(map(faces, ways))
         assert all(coins(left) == purse - coins(give) + coins(paid) for _, give, left in rows)
         number, give, _ = self.dice.choice(rows)
-        self.expected = f"Pip's {ware} "
+        self.expected = f"Pip's {ware} " if ware else f"swaps with Pip: pays {paid} "
         self.chosen_change = coins(give)
-        self.seen["chose change"] += 1
+        self.seen["chose change" if ware else "chose coins to swap"] += 1
         return number
 
     def read(self, line):
@@ -283,12 +356,15 @@ class Audit:
                 return None
             self.judge_reply(self.reply)
             self.reply, self.judge_reply = [], None
+        if self.news:
+            assert line == self.news.pop(0)
+            return None
         was_expected = self.expected is not None
         if was_expected:
             assert self.expected in line
             self.expected = None
         else:
-            assert not re.search("and bites|cursed coin", line) or self.day == 0
+            assert not re.search("and bites|cursed coin|takes every coin", line) or self.day == 0
         line = line.replace(" (you)", "")
         if found := re.fullmatch(r"=== Day (\d+) of 12\. The coin returns (.+)\. ===", line):
             self.dawn(*found.groups())
@@ -303,7 +379,9 @@ class Audit:
             line,
         ):
             self.sale(*found.groups())
-        elif found := re.fullmatch(r"(\w+) (passes|can't buy anything)\.", line):
+        elif found := re.fullmatch(r"(\w+) swaps with (\w+): pays (.+) and gets (.+) back\.", line):
+            self.swap(*found.groups())
+        elif found := re.fullmatch(r"(\w+) (passes|can't buy or swap)\.", line):
             assert found[0] != "Pip passes." or was_expected or self.is_watching
             self.no_sale(*found.groups())
         elif found := re.match(r"Night (\d+): the coin whispers in (\w+)'s purse \(-2\)", line):
@@ -314,6 +392,8 @@ class Audit:
             return self.move()
         elif found := re.match(r"\w+ pays (.+) for your (\w+), and you owe (\d+) in change", line):
             self.menu = [found.groups()]
+        elif found := re.fullmatch(r"\w+ hands you (.+), and you owe (\d+) in other coins:", line):
+            self.menu = [(found[1], None, found[2])]
         elif found := re.fullmatch(r" +(\d+)\) +give (.+?) +leaving you (.+)", line):
             self.menu.append(found.groups())
         elif found := re.match(r"Which change\? .* (\d+)\)", line):
@@ -342,6 +422,8 @@ for seed in range(120):
 print(dict(seen))
 assert seen["finished"] == 120
 assert all(seen[event] for event in ["bought", "refused", "forced", "dragged", "chose change"])
-assert seen["way of more than 5 coins"]
+assert all(seen[event] for event in ["swap refused", "forced_by_swap", "dragged_by_swap"])
+assert seen["way of more than 5 coins"] and seen["chose coins to swap"]
 for name in STALLS:
-    assert all(seen[f"{name} {event}"] for event in ["first owner", "passes", "can't buy anything"])
+    for event in ["first owner", "swaps", "passes", "can't buy or swap"]:
+        assert seen[f"{name} {event}"]
