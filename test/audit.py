@@ -95,6 +95,7 @@ class Audit:
         self.day, self.expected, self.news = 0, None, []
         self.waiting, self.passes, self.rows = [], [], 0  # today
         self.questions, self.reply, self.judge_reply = [], [], None
+        self.moves = None  # Pip's, worked out once a turn
         self.menu, self.chosen_change = [], None
         self.won, self.standings = Counter(), []
 
@@ -112,6 +113,7 @@ class Audit:
     def take_turn(self, name):
         assert self.waiting[:1] == [name]
         del self.waiting[0]
+        self.moves = None
 
     def dawn(self, day, returns):
         assert not self.waiting and int(day) == self.day + 1
@@ -216,7 +218,9 @@ class Audit:
         self.seen["finished"] += 1
 
     def pips_moves(self):
-        return list(moves("Pip", self.purses, self.for_sale(self.sold)))
+        if self.moves is None:
+            self.moves = list(moves("Pip", self.purses, self.for_sale(self.sold)))
+        return self.moves
 
     def judge_ways(self, only, lines):
         expected = []
