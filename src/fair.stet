@@ -229,10 +229,24 @@ fn Fair.swaps(self) -> List<Deal> {
 
   payments = @ledger.purse(@buyer()).handfuls()
   var deals = List<Deal>()
-  for rival in Trader.all {
+  for rivals_done, rival in Trader.all {
+    invariant every deal in deals { @is_deal(deal) }
+    invariant every offer: Offer {
+      if offer.aim is :swap(other) and Int(other) < rivals_done { @is_listed(offer, deals) }
+    }
+
     if rival == @buyer() { continue }
     handfuls = @ledger.purse(rival).handfuls()
-    for payment in payments {
+    for payments_done, payment in payments {
+      invariant every deal in deals { @is_deal(deal) }
+      invariant every offer: Offer {
+        if offer.aim is :swap(other)
+            and (Int(other) < rivals_done
+              or (other == rival and payments[..payments_done].has(offer.payment))) {
+          @is_listed(offer, deals)
+        }
+      }
+
       worth = payment.value()
       changes = handfuls.filter(change => change.value() == worth and not change.overlaps(payment))
       if worth > 0 and changes.size > 0 {

@@ -125,14 +125,29 @@ pub fn trade(fair: Fair, offer: Offer, change: Coins) -> List<Text> {
 pub fn ways(fair: Fair, only: Aim?) -> List<Text> {
   require not fair.is_dusk()
 
-  deals = fair.deals().filter(deal => only is none or deal.offer.aim == only)
+  deals = deals_to_show(fair, only)
   if deals.is_empty() {
     wish = if only is some(:swap(rival)) { "swap with {rival.title}" } else { "buy that" }
     return ["You have no way to {wish}."]
   }
 
-  in_order = deals.sorted_by(deal => (place(deal.offer.aim), deal.offer.payment.value()))
-  columns(in_order.map(deal => way(deal, fair.ledger.next_home())), [])
+  columns(deals.map(deal => way(deal, fair.ledger.next_home())), [])
+}
+
+fn deals_to_show(fair: Fair, only: Aim?) -> List<Deal> {
+  require not fair.is_dusk()
+
+  // Every possible move of the kind that was asked for is shown, and no other.
+  claim every deal in result {
+    fair.is_deal(deal) and (only is none or deal.offer.aim == only)
+  }
+
+  claim every offer: Offer {
+    if only is none or offer.aim == only { fair.is_listed(offer, result) }
+  }
+
+  deals = fair.deals().filter(deal => only is none or deal.offer.aim == only)
+  deals.sorted_by(deal => (place(deal.offer.aim), deal.offer.payment.value()))
 }
 
 // The wares come first, and then the rivals to swap with.
