@@ -179,6 +179,13 @@ test "asking questions doesn't change the game, and a hint can be typed as it is
   })
 }
 
+test "the opening rules and the help explain swapping" with scenarios {
+  with_game(() => {
+    expect run_command("--seed 1").stdout.contains("you may swap coins with a rival")
+    expect replies("help\n").any(line => line.starts_with("swap wren 7 "))
+  })
+}
+
 test "look shows the board again" with scenarios {
   with_game(() => {
     lines = run_command("--seed 1").stdout.lines().map(line => "{line}")

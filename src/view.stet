@@ -21,6 +21,9 @@ pub fn rules() -> List<Text> {
     Pay with any of your coins. The seller must make exact change from their own
     purse if they can, and chooses how. If they can't, you may try again.
 
+    In place of buying, you may swap coins with a rival, as in: swap wren 7. They
+    must give back the same worth in other coins if they can. It scores nothing.
+
     The {Coin.cursed.value}* is cursed. It spends like any coin, but costs its holder {toll} points each
     night. Every third night it then jumps two owners back along the record, to
     the name in [brackets], and bites them for {bite}. Next morning the stalls refill.
@@ -32,9 +35,10 @@ pub fn rules() -> List<Text> {
 pub fn command_list() -> List<Text> {
   text = """
     buy figs 5 3   buy the figs, paying with a 5 and a 3
-    ways           list every payment that would work (or: ways figs)
+    swap wren 7    hand Wren a 7, for the same worth in other coins
+    ways           list every purchase and swap (or: ways figs, ways wren)
     hint           ask what a sharp trader would do
-    pass           buy nothing today
+    pass           neither buy nor swap today
     look           show the purses and stalls again
     record         show the coin's whole chain of owners
     quit           leave the fair
