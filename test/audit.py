@@ -8,6 +8,7 @@ Some fairs are only watched.
 import os
 import random
 import re
+import resource
 import signal
 import subprocess
 from collections import Counter
@@ -419,10 +420,18 @@ def play(seed, is_watching, seen):
     assert game.returncode == 0
 
 
+def seconds_used():
+    """Returns the processor time of the games so far, which a busy machine hardly changes."""
+    usage = resource.getrusage(resource.RUSAGE_CHILDREN)
+    return usage.ru_utime + usage.ru_stime
+
+
 signal.alarm(300)  # A prompt that was never flushed would leave both sides waiting.
 seen = Counter()
 for seed in range(120):
-    play(seed, seed >= 100, seen)
+    is_watching, start = seed >= 100, seconds_used()
+    play(seed, is_watching, seen)
+    assert not is_watching or seconds_used() - start < 1, f"fair {seed} is slow to watch"
 print(dict(seen))
 assert seen["finished"] == 120
 assert all(seen[event] for event in ["bought", "refused", "forced", "dragged", "chose change"])
