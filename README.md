@@ -10,12 +10,15 @@ other with small purses of awkward coins. One coin is cursed, and you want it in
     tmp/main --watch      # watch four computer traders
 
 ## How to play
-You are Pip. On each of 12 days, each trader may buy one ware from a rival and score its points.
-The best score wins. Money scores nothing.
+You are Pip. On each of 12 days, each trader may buy one ware from a rival and score its points,
+or else swap coins with one. The best score wins. Money scores nothing.
 
 - Pay with any of your coins: 2s, 3s, 5s, 7s and 11s. The seller must make exact change from their
   own purse if they can, and chooses how. If they can't, you may try something else.
-- The cursed coin, `13*`, spends like any other, and costs its holder 2 points each night.
+- In a swap, you hand a rival some coins. They must give back the same worth from their own purse if
+  they can, using no value that you handed over, and they choose how. It takes your turn and scores
+  nothing, and they needn't have any wares left. Rivals swap with you on the same terms.
+- The cursed coin, `13*`, spends and swaps like any other, and costs its holder 2 points each night.
 - Every third night it then jumps two owners back along the public record, and bites that owner for
   5 points. Those two owners are struck off the record, and in the morning the stalls are refilled.
 
@@ -28,14 +31,17 @@ Fair 1 opens like this. The brackets in the record mark where the coin would go 
       Wren           0  2 3 5 11   ribbon 4 (+2), dice 9 (+3), mask 8 (+4)
     Record: [Osric]*   (home: Osric)
 
-Type `buy mask 7 11` to pay 18 for the mask, which strips Wren of her 2, 3 and 5. `ways` lists every
-payment that would work, and `hint` suggests one. There are also `pass`, `look`, `record`, `help`
-and `quit`.
+Type `buy mask 7 11` to pay 18 for the mask, which strips Wren of her 2, 3 and 5. Or type
+`swap wren 7` to change your 7 for her 2 and 5. `ways` lists every purchase and swap that would work,
+and `ways figs` or `ways wren` just some of them. A line that may move the cursed coin ends with the
+home that it would then have. `hint` suggests a move, and there are also `pass`, `look`, `record`,
+`help` and `quit`.
 
 Three tricks are worth knowing. *Force* the coin on someone who has already had their turn. *Strip*
 a purse of the coins that the holder needs as change. And when the coin is about to come home to
 you, overpay its holder to *drag* it out, so that it goes home to someone else. That only works if
-two names follow yours in the record: with just one, its home is still you.
+two names follow yours in the record: with just one, its home is still you. A swap can do all
+three, but a rival with a turn to come may swap straight back.
 
 ## What's proved
 These hold for purses of any size.
@@ -44,18 +50,25 @@ These hold for purses of any size.
   the seller held the change, and no other coin moves.
 - A payment that the buyer holds, and that's enough, is refused at a rival's stall for lack of change
   exactly when no combination of the seller's coins makes it. A refused sale changes nothing.
-- The list of deals, which `ways` and the computer traders use, has every payment that would buy
-  something, with every way to change it, and nothing else. A trader who doesn't buy is said to be
-  unable to exactly when no purchase is possible.
-- On your turn you're asked for a move unless you can't buy anything. The first offer of yours that
-  can be accepted is the sale that's made, and your turn is given up only if you pass, and then at
-  once. As a seller, you may pick any way to make the change, and that's the change you give.
-- The sale that a computer trader makes is the one that it chose, with the seller's choice of change.
-  Whatever deal and change a trader chooses, the rules allow that sale.
-- No sale or jump makes or loses a coin. There is always exactly one cursed coin, and the record
+- A swap ends the turn, and leaves every purse's worth, every score and every stall as it was. Only
+  the coins handed over and given back move, their givers held them, and no value is on both sides.
+- A swap of coins that you hold, with a rival, is refused exactly when no combination of their other
+  coins makes the sum. A refused swap changes nothing.
+- The list of deals, which `ways` and the computer traders use, has every possible purchase and swap,
+  with every way to change it, and nothing else. Asking for one ware or rival picks out just those.
+  A trader who passes is said to be unable to buy or swap exactly when neither is possible.
+- On your turn you're asked for a move unless you can neither buy nor swap. The first offer of yours
+  that can be accepted is the trade that's made, and your turn is given up only if you pass, and then
+  at once. When a rival buys from you or swaps with you, you may pick any way to make the change, and
+  that's the change you give.
+- The sale or swap that a computer trader makes is the one that it chose, with the other trader's
+  choice of change. Whatever deal and change a trader chooses, the rules allow it.
+- No sale, swap or jump makes or loses a coin. There is always exactly one cursed coin, and the record
   ends with its holder.
-- The record gains a name when a sale moves the coin. On nights 3, 6, 9 and 12, and no others, the
-  coin goes two owners back, or to the first if there aren't two.
+- The record gains a name when a sale or a swap moves the coin, and then points to the home that was
+  worked out beforehand. That `ways` prints this home is only tested.
+- On nights 3, 6, 9 and 12, and no others, the coin goes two owners back, or to the first if there
+  aren't two.
 - A purchase scores the ware's points for its buyer alone, sells that ware out and ends the turn.
   The other wares, their prices and the day stay as they were.
 - A night takes 2 points from the holder, 5 from the owner that the coin returns to, if it does, and
@@ -73,11 +86,11 @@ panics, or that a fair ends.
 
 ## What's checked as it runs
 Nobody moves after the day's last turn, and no night comes before it or after the fair's end. Each
-sale that a computer trader imagines is one that the rules allow. A slip there would stop the game.
+trade that a computer trader imagines is one that the rules allow. A slip there would stop the game.
 
 ## What's only tested
-- Reading your commands, and printing what happened, including `ways`, `hint` and why an offer was
-  refused.
+- Reading your commands, and printing what happened, including the lines of `ways` and their order,
+  `hint` and why an offer was refused.
 - That no deal or way to make change is listed twice.
 - The draws: that the opening purses differ, that any trader may get any of them, that each is the
   coin's first owner about a quarter of the time, and that every price comes up.
@@ -86,6 +99,7 @@ sale that a computer trader imagines is one that the rules allow. A slip there w
 - The loop that strings the turns and nights into a fair, and the options.
 
 test/audit.py plays 100 fairs through the built program and watches 20 more. It keeps books of its
-own, and checks against them the order of turns, every trader's sales and passes, the refusals, the
-boards, the nights and the results, and what `ways`, `record` and the menu of change print. Of a
-`hint`, it checks only that the move is allowed.
+own, and checks against them the order of turns, every trader's sales, swaps and passes, the
+refusals, the starred news, the boards, the nights and the results, and what `ways`, `record` and the
+menu of change print. Of a `hint`, it checks only that the move is allowed. It also checks that each
+watched fair takes under a second.
