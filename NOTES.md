@@ -1,7 +1,11 @@
 # Notes
 
 ## Open questions about the spec
-None. The owner has settled the earlier ones, all as built.
+- **What if every way to make the change hands over a kept coin?** The ticket would leave the menu
+  empty, but a seller must make change when they can (SPEC.md, and rule 9). So we leave nothing off: the
+  player picks from all the ways, or gives the only one unasked, and the list stands for next time.
+  In fair 51, `keep 7` and `pass` bring up all three ways. We could instead show just those that hand
+  over the fewest kept coins.
 
 ## Rules that must always hold
 1. I pay exactly the price: my payment minus my change is what the ware costs.
@@ -17,6 +21,9 @@ None. The owner has settled the earlier ones, all as built.
    coins makes the sum.
 10. `ways` shows every possible swap and no other, and the home that it names is where the record
     then points.
+11. Typing `keep` costs me no turn, coin or point.
+12. The change that I pick by its number is the change that I give.
+13. A fair in which I never type `keep` prints what it did before there was `keep`, but for the help.
 
 ## Other rules that a player would notice
 - Each day opens one seat further round the square, so each trader has the last turn before one return.
@@ -30,8 +37,15 @@ None. The owner has settled the earlier ones, all as built.
   cost 7.
 - A swap is refused for the first of these that applies: it's with yourself, you don't hold the coins,
   or the rival can't make the sum. A missing or unknown name gets one line on how to type a swap.
-- The player is asked about change, for a sale or a swap, only when there's more than one way to make
-  it. They answer with the menu's number, though the hint there names coins.
+- The player is asked about change, for a sale or a swap, only when more than one way is left on the
+  menu. They answer with its number, though the hint there names the coins of the best way shown.
+- A way that hands over a kept value is left off the menu, even if the payment brings in another coin
+  of that value. The rest keep their order, and are numbered from 1.
+- `keep` works at either prompt, but a menu that's already shown stays as it is. It takes coins that
+  the player doesn't hold yet, counts a repeat once, and answers with the list, smallest first.
+- A `keep` is refused for a word that's no coin, as `none` is beside others, and only then for the
+  cursed coin. The old list stands.
+- While the player keeps anything, the board has the `Keeping:` line under the record.
 - After a sale or a swap, a purse is told of as stripped if it gave all its coins, and got fewer.
 - `ways` lists the swaps after the purchases, by rival (Mab, Osric, Wren) and then by the worth handed
   over. `ways pip`, or `swap pip` with no coins, says that you have no way to swap with Pip.
