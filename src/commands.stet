@@ -9,6 +9,7 @@ pub type Command =
   | pass
   | pick(Int)  // one of the numbered ways to make change
   | ways(Aim?)
+  | keep(Coins?)  // one of each value to hang on to, or none to see the list
   | hint
   | look
   | record
@@ -21,6 +22,7 @@ pub table Mistake | message: Str {
   unknown_rival   | "Name a rival and the coins that you hand over, as in: swap wren 7"
   unknown_coin    | "The coins are 2, 3, 5, 7, 11 and the cursed 13. Put spaces between them."
   no_payment      | "Name the coins that you pay with, as in: buy figs 5 3"
+  keeps_curse     | "Nobody keeps the cursed coin."
 }
 
 pub fn parse(line: Str) -> Command {
@@ -35,6 +37,9 @@ pub fn parse(line: Str) -> Command {
     ["swap", rival] => :ways(Aim.swap(parse_rival(rival)))
     ["swap", rival, ..] => :offer(parse_offer(:swap(parse_rival(rival)), words[2..]))
     ["swap"] => fail Mistake.unknown_rival
+    ["keep"] => :keep(none)
+    ["keep", "none"] => :keep(Coins.empty())
+    ["keep", ..] => :keep(parse_kept(words[1..]))
     ["pass"] => :pass
     ["hint"] => :hint
     ["look"] => :look
@@ -48,6 +53,12 @@ pub fn parse(line: Str) -> Command {
 
 fn parse_offer(aim: Aim, faces: [Str]) -> Offer {
   Offer { aim, payment: Coins.of(faces.map(face => parse_coin(face))) }
+}
+
+fn parse_kept(faces: [Str]) -> Coins {
+  named = faces.map(face => parse_coin(face))
+  if named.has(:cursed) { fail Mistake.keeps_curse }
+  Coins.of(Coin.all.filter(coin => named.has(coin)))
 }
 
 fn parse_ware(name: Str) -> Ware { Ware.from_name(name) else fail Mistake.unknown_ware }

@@ -1,5 +1,6 @@
 // Runs a fair from its first morning to its last night, and tells what happens.
 import random { Rng }
+import ./coins { Coins }
 import ./fair { Fair }
 import ./player
 import ./rivals { Skill }
@@ -11,7 +12,8 @@ pub type Game {
   fair: Fair,
   rng: Rng,
   skill: Skill,
-  human: Trader?,  // none if the player only watches
+  human: Trader?,               // none if the player only watches
+  kept: Coins = Coins.empty(),  // one of each value that the player wants to hang on to
 }
 
 pub fn Game.new(seed: Int, skill: Skill, human: Trader?) -> Game {
@@ -31,7 +33,7 @@ fn Game.play_day(edit self) {
   while not @fair.is_dusk() {
     // The board is shown once a day, when it's of most use.
     if @fair.buyer() == (@human else @fair.order()[0]) {
-      view.print([""] + view.board(@fair, @human) + [""])
+      view.print([""] + view.board(@fair, @human, @kept) + [""])
     }
 
     @play_turn()
@@ -58,7 +60,7 @@ fn Game.play_turn(edit self) {
   // The player's own moves are left to them.
   claim player.choose_deal called == (old @fair.buyer() == old @human)
   claim if succeeds {
-    after player.choose_deal(_) returned some(_) { view.trade called }
+    after player.choose_deal(_, _) returned some(_) { view.trade called }
   }
 
   claim before view.trade(fair, offer, _) {
@@ -72,7 +74,7 @@ fn Game.play_turn(edit self) {
   }
 
   // They only make change when they're the seller, and have every way to choose from.
-  claim before player.choose_change(fair, deal) {
+  claim before player.choose_change(fair, deal, _) {
     fair == old @fair and fair.is_deal(deal) and deal.offer.seller() == old @human
   }
 
@@ -103,7 +105,7 @@ fn Game.play_turn(edit self) {
   }
 
   chosen = if @fair.buyer() == @human {
-    player.choose_deal(@fair)
+    player.choose_deal(@fair, edit @kept)
   } else {
     rivals.choose_deal(@fair, @skill)
   }
@@ -115,7 +117,7 @@ fn Game.play_turn(edit self) {
   }
 
   change = if deal.offer.seller() == @human {
-    player.choose_change(@fair, deal)
+    player.choose_change(@fair, deal, edit @kept)
   } else {
     rivals.choose_change(@fair, deal, @skill)
   }

@@ -206,3 +206,74 @@ test "the traders are sharp unless --easy is given, and a hint always is" with s
     }
   })
 }
+
+test "keep answers with the list, which the board shows while it isn't empty" with scenarios {
+  with_game(() => {
+    board = replies("look\n")[..6]
+    expect replies("keep\nkeep 3 2 3\nlook\nKEEP 5\nkeep none\nlook\nbuy figs 7\n")
+      == ["Keeping: nothing", "Keeping: 2 3"]
+        + board
+        + ["Keeping: 2 3", "Keeping: 5", "Keeping: nothing"]
+        + board
+        + replies("buy figs 7\n")
+  })
+}
+
+test "a refused keep says why, and the old list stands" with scenarios {
+  with_game(() => {
+    expect replies("keep 2\nkeep 13\nkeep 5 13*\nkeep 4\nkeep 13 figs\nkeep\n") == [
+      "Keeping: 2",
+      "Nobody keeps the cursed coin.",
+      "Nobody keeps the cursed coin.",
+      "The coins are 2, 3, 5, 7, 11 and the cursed 13. Put spaces between them.",
+      "The coins are 2, 3, 5, 7, 11 and the cursed 13. Put spaces between them.",
+      "Keeping: 2",
+      farewell,
+    ]
+  })
+}
+
+test "a kept coin can be spent or swapped, and the ways and the hint are as before" with scenarios {
+  with_game(() => {
+    expect replies("keep 7\nways\n")[1..] == replies("ways\n")
+    expect replies("keep 3 7 11\nhint\n")[1..] == replies("hint\n")
+    expect replies("keep 7\nbuy figs 7\n")[1] == "Pip buys Mab's figs (+3) for 7: pays 7 exactly."
+    expect replies("keep 7\nswap wren 7\n")[1] == "Pip swaps with Wren: pays 7 and gets 2 5 back."
+  })
+}
+
+// On day 2 of fair 51, a Pip who passed on day 1 can give Wren 2 3 5 7, 5 5 7 or 3 7 7.
+const demand = "Wren pays 11 11 for your candles, and you owe 17 in change:"
+
+fn candles_sold(change: Str) -> Text {
+  "Wren buys Pip's candles (+3) for 5: pays 11 11 and gets {change} back."
+}
+
+// Returns the lines after the first that's `line`.
+fn following(line: Str, lines: [Text]) -> List<Text> {
+  at = lines.find_where(each => each == line) else panic("no line says {line}")
+  copy lines[at + 1..]
+}
+
+fn keeping_on_next_board(lines: [Text]) -> Text {
+  record = lines.find_where(line => line.starts_with("Record:")) else panic("no board")
+  lines[record + 1]
+}
+
+test "a menu that's already shown stays as it is, and the new list lasts" with scenarios {
+  with_game(() => {
+    lines = following(demand, replies("pass\nkeep 2\n3\n", seed: 51))
+    expect lines[..7] == [
+      "  1)  give 2 3 5 7  leaving you 5 7 11 11 13*",
+      "  2)  give 5 5 7    leaving you 2 3 7 11 11 13*",
+      "  3)  give 3 7 7    leaving you 2 5 5 11 11 13*",
+      "Which change? (a number from 1 to 3)",
+      "Keeping: 2",
+      "Which change? (a number from 1 to 3)",
+      candles_sold("3 7 7"),
+    ]
+
+    expect keeping_on_next_board(lines) == "Keeping: 2"
+    expect replies("pass\nkeep 2\n1\n", seed: 51).has(candles_sold("2 3 5 7"))
+  })
+}

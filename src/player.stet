@@ -15,7 +15,7 @@ pub const seat: Trader = :pip
 pub type Left {}
 
 // Returns the deal that the player makes, or none if they pass.
-pub fn choose_deal(fair: Fair) -> Deal? {
+pub fn choose_deal(fair: Fair, edit kept: Coins) -> Deal? {
   require not fair.is_dusk()
 
   // Nothing is bought or swapped but what the player last asked for.
@@ -28,7 +28,7 @@ pub fn choose_deal(fair: Fair) -> Deal? {
   claim if fair.is_stuck() { succeeds and ask never called }
 
   // They're only asked again if they haven't passed, and no offer so far could have been accepted.
-  claim before ask(_, _) {
+  claim before ask(_, _, _) {
     every ask returned command {
       if command is :offer(offer) {
         every change: Coins { not fair.can_trade(offer, change) }
@@ -42,8 +42,9 @@ pub fn choose_deal(fair: Fair) -> Deal? {
   claim if fails { ask failed _ }
 
   if fair.deals().is_empty() { return none }
+  prompt = "Your move? (buy WARE COINS, swap NAME COINS, ways, hint, pass, help)"
   loop {
-    match ask(fair, "Your move? (buy WARE COINS, swap NAME COINS, ways, hint, pass, help)") {
+    match ask(fair, edit kept, prompt) {
       :offer(offer) => if propose(fair, offer) is some(deal) { return deal }
       :pass => return none
       :ways(only) => view.print(view.ways(fair, only))
@@ -75,7 +76,7 @@ fn propose(fair: Fair, offer: Offer) -> Deal? {
 }
 
 // Returns the change that the player gives as a seller. They're only asked if there's a choice.
-pub fn choose_change(fair: Fair, deal: Deal) -> Coins {
+pub fn choose_change(fair: Fair, deal: Deal, edit kept: Coins) -> Coins {
   require not fair.is_dusk()
   claim if succeeds { deal.changes.has(result) }
   claim if succeeds and deal.changes.size > 1 {
@@ -83,7 +84,7 @@ pub fn choose_change(fair: Fair, deal: Deal) -> Coins {
   }
 
   // Every way on the menu can be picked, at the first try.
-  claim before ask(_, _) {
+  claim before ask(_, _, _) {
     deal.changes.size != 1 and every ask returned command {
       if command is :pick(number) { deal.changes.get(number - 1) is none }
     }
@@ -94,7 +95,7 @@ pub fn choose_change(fair: Fair, deal: Deal) -> Coins {
   if deal.changes is [only] { return only }
   view.print(view.change_menu(fair, deal))
   loop {
-    match ask(fair, "Which change? (a number from 1 to {deal.changes.size})") {
+    match ask(fair, edit kept, "Which change? (a number from 1 to {deal.changes.size})") {
       :pick(number) if 1 <= number <= deal.changes.size => return deal.changes[number - 1]
       :hint => Console.print("Hint: give {view.purse(rivals.choose_change(fair, deal, :sharp))}")
       else => Console.print("A seller must make change when they can.")
@@ -104,7 +105,7 @@ pub fn choose_change(fair: Fair, deal: Deal) -> Coins {
 
 // Answers the commands that mean the same at every prompt, until another is typed, and returns
 // that.
-fn ask(fair: Fair, prompt: Str) -> Command {
+fn ask(fair: Fair, edit kept: Coins, prompt: Str) -> Command {
   loop {
     Console.print(prompt)
     line = (io.read_stdin_line(system.no_limit) else fail Left {}).utf8_lossy()
@@ -115,7 +116,11 @@ fn ask(fair: Fair, prompt: Str) -> Command {
     }
 
     match command {
-      :look => view.print(view.board(fair, seat))
+      :keep(list) => {
+        if list is some(coins) { kept = coins }
+        Console.print(view.keeping(kept))
+      }
+      :look => view.print(view.board(fair, seat, kept))
       :record => Console.print(view.record(fair.ledger, fair.ledger.record.size))
       :help => view.print(view.rules() + [""] + view.command_list())
       :quit => fail Left {}

@@ -68,7 +68,7 @@ pub fn dawn(fair: Fair) -> Text {
 }
 
 // Shows the traders in today's order of play, with an arrow at the one whose turn it is.
-pub fn board(fair: Fair, player: Trader?) -> List<Text> {
+pub fn board(fair: Fair, player: Trader?, kept: Coins) -> List<Text> {
   var rows: List<List<Text>> = [["", "Score", "Purse", "Stall: price (+points)"]]
   for turn, trader in fair.order() {
     arrow = if turn == fair.turns_taken { ">" } else { " " }
@@ -81,8 +81,12 @@ pub fn board(fair: Fair, player: Trader?) -> List<Text> {
     ])
   }
 
-  columns(rows, [:left, :right]) + [record(fair.ledger, links_on_board)]
+  var lines = columns(rows, [:left, :right]) + [record(fair.ledger, links_on_board)]
+  if kept.size() > 0 { lines.push(keeping(kept)) }
+  lines
 }
+
+pub fn keeping(kept: Coins) -> Text { "Keeping: {purse(kept)}" }
 
 // Shows the last `links` owners, with brackets around the one that the coin would go back to.
 pub fn record(ledger: Ledger, links: Size) -> Text {
