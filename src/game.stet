@@ -73,7 +73,7 @@ fn Game.play_turn(edit self) {
     if offer.seller() == old @human { last player.choose_change returned given and given == change }
   }
 
-  // They only make change when they're the seller, and have every way to choose from.
+  // They only make change when they're the seller, and their menu is drawn from every way.
   claim before player.choose_change(fair, deal, _) {
     fair == old @fair and fair.is_deal(deal) and deal.offer.seller() == old @human
   }

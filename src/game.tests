@@ -11,9 +11,9 @@ fn with_figs_left(mabs: [Coin]) -> Fair {
 }
 
 // Returns what one turn prints, given what the player types.
-fn turn(fair: Fair, input: Str) -> List<Text> {
+fn turn(fair: Fair, input: Str, kept: List<Coin> = []) -> List<Text> {
   var lines = List<Text>()
-  scenarios.run(() => play_one_turn(fair), autostart: false, () => {
+  scenarios.run(() => play_one_turn(fair, Coins.of(kept)), autostart: false, () => {
     run = run_command("", input: input)
     expect run.exit_code == 0
     lines = run.stdout.lines().map(line => "{line}")
@@ -22,8 +22,8 @@ fn turn(fair: Fair, input: Str) -> List<Text> {
   lines
 }
 
-fn play_one_turn(fair: Fair) -> u8 {
-  var game = Game { fair, rng: random.new(0), skill: :sharp, human: player.seat }
+fn play_one_turn(fair: Fair, kept: Coins) -> u8 {
+  var game = Game { fair, rng: random.new(0), skill: :sharp, human: player.seat, kept }
   game.play_turn() catch _ { return 1 }
   0
 }
@@ -88,5 +88,10 @@ test "the player chooses what to give back in a swap" with scenarios {
 
 test "the player isn't asked if there's one way to give it back" with scenarios {
   expect turn(with_mab_to_swap([:seven], 5), "")
+    == ["Mab swaps with Pip: pays 7 and gets 2 5 back."]
+}
+
+test "the only way to give it back is taken, even if it hands over a kept coin" with scenarios {
+  expect turn(with_mab_to_swap([:seven], 5), "", kept: [:two])
     == ["Mab swaps with Pip: pays 7 and gets 2 5 back."]
 }

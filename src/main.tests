@@ -277,3 +277,58 @@ test "a menu that's already shown stays as it is, and the new list lasts" with s
     expect replies("pass\nkeep 2\n1\n", seed: 51).has(candles_sold("2 3 5 7"))
   })
 }
+
+test "the ways that hand over a kept coin are left off the menu" with scenarios {
+  with_game(() => {
+    question = "Which change? (a number from 1 to 2)"
+    expect following(demand, replies("keep 2\npass\nhint\n3\n2\n", seed: 51))[..8] == [
+      "  1)  give 5 5 7  leaving you 2 3 7 11 11 13*",
+      "  2)  give 3 7 7  leaving you 2 5 5 11 11 13*",
+      question,
+      "Hint: give 5 5 7",
+      question,
+      "A seller must make change when they can.",
+      question,
+      candles_sold("3 7 7"),
+    ]
+  })
+}
+
+test "the hint names the best of the ways shown, though a better one was left off" with scenarios {
+  with_game(() => {
+    expect replies("pass\nhint\n", seed: 1066).has("Hint: give 2 3 5")
+    expect replies("keep 2\npass\nhint\n", seed: 1066).has("Hint: give 3 7")
+  })
+}
+
+test "clearing the list at a shortened menu doesn't renumber it" with scenarios {
+  with_game(() => {
+    expect replies("keep 2\npass\nkeep none\n3\n1\n", seed: 51).has(candles_sold("5 5 7"))
+  })
+}
+
+test "if one way is left, it's given without asking" with scenarios {
+  with_game(() => {
+    lines = replies("keep 2 5\npass\n", seed: 51)
+    expect not lines.has(demand)
+    expect keeping_on_next_board(following(candles_sold("3 7 7"), lines)) == "Keeping: 2 5"
+  })
+}
+
+test "a coin that comes after the keep is kept too, and in a swap" with scenarios {
+  with_game(() => {
+    expect replies("pass\n", seed: 132).has("Which change? (a number from 1 to 2)")
+    lines = replies("keep 2\npass\n", seed: 132)
+    expect not lines.any(line => line.starts_with("Which change?"))
+    expect lines.has("Wren swaps with Pip: pays 7 7 7 and gets 5 5 11 back.")
+  })
+}
+
+test "if every way hands over a kept coin, the player picks from them all" with scenarios {
+  with_game(() => {
+    lines = following(demand, replies("keep {each("7", "3 5")}\npass\nhint\n1\n", seed: 51))
+    expect lines[..7] == following(demand, replies("pass\nhint\n1\n", seed: 51))[..7]
+    expect lines[6] == candles_sold("2 3 5 7")
+    expect keeping_on_next_board(lines).starts_with("Keeping: ")
+  })
+}

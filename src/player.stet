@@ -79,28 +79,39 @@ fn propose(fair: Fair, offer: Offer) -> Deal? {
 pub fn choose_change(fair: Fair, deal: Deal, edit kept: Coins) -> Coins {
   require not fair.is_dusk()
   claim if succeeds { deal.changes.has(result) }
-  claim if succeeds and deal.changes.size > 1 {
-    last ask returned :pick(number) and deal.changes.get(number - 1) == result
+
+  // The menu goes by what was kept when the change fell due, whatever is typed at its prompt.
+  spec ways = menu_of(deal, old kept).changes
+  claim if succeeds and ways.size > 1 {
+    last ask returned :pick(number) and ways.get(number - 1) == result
   }
 
   // Every way on the menu can be picked, at the first try.
   claim before ask(_, _, _) {
-    deal.changes.size != 1 and every ask returned command {
-      if command is :pick(number) { deal.changes.get(number - 1) is none }
+    ways.size != 1 and every ask returned command {
+      if command is :pick(number) { ways.get(number - 1) is none }
     }
   }
 
   claim if fails { ask failed _ }
 
-  if deal.changes is [only] { return only }
-  view.print(view.change_menu(fair, deal))
+  menu = menu_of(deal, kept)
+  if menu.changes is [only] { return only }
+  view.print(view.change_menu(fair, menu))
   loop {
-    match ask(fair, edit kept, "Which change? (a number from 1 to {deal.changes.size})") {
-      :pick(number) if 1 <= number <= deal.changes.size => return deal.changes[number - 1]
-      :hint => Console.print("Hint: give {view.purse(rivals.choose_change(fair, deal, :sharp))}")
+    match ask(fair, edit kept, "Which change? (a number from 1 to {menu.changes.size})") {
+      :pick(number) if 1 <= number <= menu.changes.size => return menu.changes[number - 1]
+      :hint => Console.print("Hint: give {view.purse(rivals.choose_change(fair, menu, :sharp))}")
       else => Console.print("A seller must make change when they can.")
     }
   }
+}
+
+// Leaves off the ways that hand over a kept coin. If they all do, it leaves off none, since a
+// seller must make change when they can.
+fn menu_of(deal: Deal, kept: Coins) -> Deal {
+  sparing = deal.changes.filter(change => not change.overlaps(kept))
+  if sparing.is_empty() { deal } else { Deal { ..deal, changes: sparing } }
 }
 
 // Answers the commands that mean the same at every prompt, until another is typed, and returns
