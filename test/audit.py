@@ -3,7 +3,7 @@
 
 The books follow the rules in README.md and share nothing with the program. The player asks
 for the ways to pay at each turn, and makes random offers and swaps, most of which must be refused.
-Some fairs are only watched.
+In some fairs the player keeps coins, and changes the list at either prompt. Some are only watched.
 """
 import os
 import random
@@ -80,6 +80,10 @@ def swaps(trader, purses):
                 yield rival, payment, ways_to_swap(purses[rival], payment)
 
 
+def on_menu(ways, kept):
+    return {way for way in ways if not kept & set(way)} or ways
+
+
 def moves(trader, purses, prices):
     """Yields each offer and swap as its command, other trader, points, payment and changes."""
     for ware, payment, changes in offers(trader, purses, prices):
@@ -89,7 +93,7 @@ def moves(trader, purses, prices):
 
 
 class Audit:
-    def __init__(self, seed, is_watching, seen):
+    def __init__(self, seed, is_watching, is_keeping, seen):
         self.dice, self.is_watching, self.seen = random.Random(seed), is_watching, seen
         self.purses, self.scores, self.record = {}, Counter(), []
         self.prices, self.sold = {}, set()  # since the last delivery
@@ -98,6 +102,7 @@ class Audit:
         self.questions, self.reply, self.judge_reply = [], [], None
         self.moves = None  # Pip's, worked out once a turn
         self.menu, self.chosen_change = [], None
+        self.is_keeping, self.kept, self.kept_at_menu = is_keeping, set(), None
         self.won, self.standings = Counter(), []
 
     def order(self):
@@ -175,7 +180,9 @@ class Audit:
         if self.chosen_change is not None:
             assert seller == "Pip" and change == self.chosen_change
         elif seller == "Pip" and not self.is_watching:
-            assert len(choices) == 1
+            assert on_menu(choices, self.kept) == {tuple(sorted(change.elements()))}
+            self.seen["spared the menu"] += len(choices) > 1
+            self.seen["had to give a kept coin"] += bool(self.kept & set(change))
         self.chosen_change = None
         is_stripped = change == self.purses[seller] and change.total() > payment.total()
         self.purses[buyer] += change
@@ -264,6 +271,23 @@ class Audit:
         shown = ["..."] * (len(owners) > links) + owners[-links:]
         return f"Record: {' > '.join(shown)}*   (home: {self.record[home]})"
 
+    def keeping_line(self):
+        return f"Keeping: {faces(self.kept) or 'nothing'}"
+
+    def wild_keep(self):
+        """Draws any list to keep, which may be refused, or just asks for the present one."""
+        words = self.dice.choices([2, 3, 5, 7, 11] * 3 + [CURSED, 4], k=self.dice.randint(0, 3))
+        if self.dice.random() < 0.1:
+            words, self.kept = ["none"], set()
+        elif words and not {4, CURSED} & set(words):
+            self.kept = set(words)
+        self.news.append(
+            "The coins are 2, 3, 5, 7, 11 and the cursed 13. Put spaces between them." if 4 in words
+            else "Nobody keeps the cursed coin." if CURSED in words
+            else self.keeping_line()
+        )
+        return " ".join(map(str, ["keep", *words]))
+
     def wild_offer(self):
         """Draws any offer, and returns it if it must fail before change is counted."""
         ware = self.dice.choice(list(SELLER))
@@ -308,6 +332,8 @@ class Audit:
         if self.questions:
             question, self.judge_reply = self.questions.pop()
             return question
+        if self.is_keeping and self.dice.random() < 0.2:
+            return self.wild_keep()
         if self.dice.random() < 0.2 and (offer := self.wild_offer()):
             return offer
         if self.dice.random() < 0.1:
@@ -344,9 +370,15 @@ class Audit:
         else:
             assert value(coins(paid)) == int(owed)
             ways = ways_to_swap(purse, list(coins(paid).elements()))
+        self.seen["menu cut"] += on_menu(ways, self.kept_at_menu) != ways
+        self.seen["menu of only kept coins"] += all(self.kept_at_menu & set(way) for way in ways)
+        ways = on_menu(ways, self.kept_at_menu)
         assert [int(number) for number, *_ in rows] == list(range(1, count + 1)) and count > 1
         assert sorted(give for _, give, _ in rows) == sorted(map(faces, ways))
         assert all(coins(left) == purse - coins(give) + coins(paid) for _, give, left in rows)
+        if self.is_keeping and self.dice.random() < 0.3:
+            self.seen["keep at the menu"] += 1
+            return self.wild_keep()
         number, give, _ = self.dice.choice(rows)
         self.expected = f"Pip's {ware} " if ware else f"swaps with Pip: pays {paid} "
         self.chosen_change = coins(give)
@@ -370,6 +402,7 @@ class Audit:
             self.expected = None
         else:
             assert not re.search("and bites|cursed coin|takes every coin", line) or self.day == 0
+        assert not line.startswith("Keeping:")
         line = line.replace(" (you)", "")
         if found := re.fullmatch(r"=== Day (\d+) of 12\. The coin returns (.+)\. ===", line):
             self.dawn(*found.groups())
@@ -379,6 +412,7 @@ class Audit:
             self.board_row(*found.groups())
         elif line.startswith("Record:"):
             assert line == self.record_line(6)
+            self.news += [self.keeping_line()] * bool(self.kept)
         elif found := re.fullmatch(
             r"(\w+) buys (\w+)'s (\w+) \(\+(\d)\) for (\d+): pays (.+) (?:exactly|and gets (.+) back)\.",
             line,
@@ -396,17 +430,17 @@ class Audit:
         elif line.startswith("Your move?"):
             return self.move()
         elif found := re.match(r"\w+ pays (.+) for your (\w+), and you owe (\d+) in change", line):
-            self.menu = [found.groups()]
+            self.menu, self.kept_at_menu = [found.groups()], self.kept
         elif found := re.fullmatch(r"\w+ hands you (.+), and you owe (\d+) in other coins:", line):
-            self.menu = [(found[1], None, found[2])]
+            self.menu, self.kept_at_menu = [(found[1], None, found[2])], self.kept
         elif found := re.fullmatch(r" +(\d+)\) +give (.+?) +leaving you (.+)", line):
             self.menu.append(found.groups())
         elif found := re.match(r"Which change\? .* (\d+)\)", line):
             return self.choose_change(int(found[1]))
 
 
-def play(seed, is_watching, seen):
-    audit = Audit(seed, is_watching, seen)
+def play(seed, is_watching, is_keeping, seen):
+    audit = Audit(seed, is_watching, is_keeping, seen)
     command = [os.environ["PROGRAM"], "--seed", str(seed)]
     command += ["--easy"] * (seed % 2) + ["--watch"] * is_watching
     with subprocess.Popen(command, stdin=subprocess.PIPE, stdout=subprocess.PIPE, text=True) as game:
@@ -428,15 +462,18 @@ def seconds_used():
 
 signal.alarm(300)  # A prompt that was never flushed would leave both sides waiting.
 seen = Counter()
-for seed in range(120):
-    is_watching, start = seed >= 100, seconds_used()
-    play(seed, is_watching, seen)
+keeping = range(1030, 1090)  # About one fair in 60 shows a shortened menu, and these have several.
+for seed in [*range(120), *keeping]:
+    is_watching, is_keeping, start = 100 <= seed < 120, seed in keeping, seconds_used()
+    play(seed, is_watching, is_keeping, seen)
     assert not is_watching or seconds_used() - start < 1, f"fair {seed} is slow to watch"
 print(dict(seen))
-assert seen["finished"] == 120
+assert seen["finished"] == 180
 assert all(seen[event] for event in ["bought", "refused", "forced", "dragged", "chose change"])
 assert all(seen[event] for event in ["swap refused", "forced_by_swap", "dragged_by_swap"])
 assert seen["way of more than 5 coins"] and seen["chose coins to swap"]
+assert all(seen[event] for event in ["menu cut", "spared the menu", "keep at the menu"])
+assert seen["menu of only kept coins"] and seen["had to give a kept coin"]
 for name in STALLS:
     for event in ["first owner", "swaps", "passes", "can't buy or swap"]:
         assert seen[f"{name} {event}"]
