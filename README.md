@@ -37,6 +37,14 @@ and `ways figs` or `ways wren` just some of them. A line that may move the curse
 home that it would then have. `hint` suggests a move, and there are also `pass`, `look`, `record`,
 `help` and `quit`.
 
+Small coins are what let you pay exactly, so you can say which to hang on to. After `keep 2 3`, the
+ways that hand over a 2 or a 3 are left off the menu when you owe change, for a sale or a swap, and if
+just one way is left, it's given without asking. If every way takes a kept coin, you must still make
+change, so none is left off. Each `keep` replaces the last, `keep none` clears the list, and `keep`
+alone shows it, as the board does. It works at either prompt and costs no turn, though a menu that's
+already shown stays as it is. You can't keep the cursed coin, and on your own turn you may still spend
+or swap any coin. Your rivals don't know what you keep.
+
 Three tricks are worth knowing. *Force* the coin on someone who has already had their turn. *Strip*
 a purse of the coins that the holder needs as change. And when the coin is about to come home to
 you, overpay its holder to *drag* it out, so that it goes home to someone else. That only works if

@@ -186,6 +186,15 @@ test "the opening rules and the help explain swapping" with scenarios {
   })
 }
 
+test "the help explains keep, and nothing else speaks of it unasked" with scenarios {
+  with_game(() => {
+    expect replies("help\n").any(line => line.starts_with("keep 2 3 "))
+    expect not run_command("--seed 51", input: "pass\n1\nlook\n").stdout
+      .lower_ascii()
+      .contains("keep")
+  })
+}
+
 test "look shows the board again" with scenarios {
   with_game(() => {
     lines = run_command("--seed 1").stdout.lines().map(line => "{line}")

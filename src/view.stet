@@ -37,6 +37,8 @@ pub fn command_list() -> List<Text> {
     buy figs 5 3   buy the figs, paying with a 5 and a 3
     swap wren 7    hand Wren a 7, for the same worth in other coins
     ways           list every purchase and swap (or: ways figs, ways wren)
+    keep 2 3       hang on to 2s and 3s when you make change, if you can
+    keep none      stop keeping coins (keep alone shows what you're keeping)
     hint           ask what a sharp trader would do
     pass           neither buy nor swap today
     look           show the purses and stalls again
