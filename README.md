@@ -67,8 +67,12 @@ These hold for purses of any size.
   A trader who passes is said to be unable to buy or swap exactly when neither is possible.
 - On your turn you're asked for a move unless you can neither buy nor swap. The first offer of yours
   that can be accepted is the trade that's made, and your turn is given up only if you pass, and then
-  at once. When a rival buys from you or swaps with you, you may pick any way to make the change, and
-  that's the change you give.
+  at once.
+- When a rival buys from you or swaps with you, the menu has every way to make the change that hands
+  over no kept coin, or all the ways if each hands one over. So you give a kept coin as change only
+  when there's no other way. You're asked unless just one way is left, and a hint picks among them.
+  You may pick any by its number, and that's the change you give, whatever `keep` you type meanwhile.
+- Typing `keep` costs you no turn, coin or point. Which list it leaves you with is only tested.
 - The sale or swap that a computer trader makes is the one that it chose, with the other trader's
   choice of change. Whatever deal and change a trader chooses, the rules allow it.
 - No sale, swap or jump makes or loses a coin. There is always exactly one cursed coin, and the record
@@ -99,6 +103,7 @@ trade that a computer trader imagines is one that the rules allow. A slip there 
 ## What's only tested
 - Reading your commands, and printing what happened, including the lines of `ways` and their order,
   `hint` and why an offer was refused.
+- That each `keep` replaces the list, that a refused one doesn't, and that it lasts through the fair.
 - That no deal or way to make change is listed twice.
 - The draws: that the opening purses differ, that any trader may get any of them, that each is the
   coin's first owner about a quarter of the time, and that every price comes up.
@@ -106,8 +111,8 @@ trade that a computer trader imagines is one that the rules allow. A slip there 
   turn, it's tested never to miss an ending that's better for it and no better for any rival.
 - The loop that strings the turns and nights into a fair, and the options.
 
-test/audit.py plays 100 fairs through the built program and watches 20 more. It keeps books of its
-own, and checks against them the order of turns, every trader's sales, swaps and passes, the
-refusals, the starred news, the boards, the nights and the results, and what `ways`, `record` and the
-menu of change print. Of a `hint`, it checks only that the move is allowed. It also checks that each
-watched fair takes under a second.
+test/audit.py plays 160 fairs through the built program, keeping coins in 60 of them, and watches 20
+more. It keeps books of its own, and checks against them the order of turns, every trader's sales,
+swaps and passes, the refusals, the starred news, the boards, the nights and the results, and what
+`ways`, `record`, `keep` and the menu of change print. Of a `hint`, it checks only that the move is
+allowed. It also checks that each watched fair takes under a second.

@@ -78,6 +78,8 @@ fn Game.play_turn(edit self) {
     fair == old @fair and fair.is_deal(deal) and deal.offer.seller() == old @human
   }
 
+  claim before player.choose_change(_, _, kept) { kept == old @kept }
+
   claim if fails { player.choose_deal failed _ or player.choose_change failed _ }
 
   // The computer's moves are its own too, and are chosen with the skill that the game was given.

@@ -80,11 +80,24 @@ pub fn choose_change(fair: Fair, deal: Deal, edit kept: Coins) -> Coins {
   require not fair.is_dusk()
   claim if succeeds { deal.changes.has(result) }
 
+  // A kept coin is only handed over if there's no other way to make the change.
+  claim if succeeds and result.overlaps(old kept) {
+    every change in deal.changes { change.overlaps(old kept) }
+  }
+
   // The menu goes by what was kept when the change fell due, whatever is typed at its prompt.
   spec ways = menu_of(deal, old kept).changes
+  claim before view.change_menu(_, shown) { shown.offer == deal.offer and shown.changes == ways }
+  claim if succeeds {
+    view.change_menu.calls.size == if ways.size == 1 { 0 } else { 1 }
+  }
+
   claim if succeeds and ways.size > 1 {
     last ask returned :pick(number) and ways.get(number - 1) == result
   }
+
+  // A hint picks among the ways that are shown.
+  claim before rivals.choose_change(_, shown, _) { shown.changes == ways }
 
   // Every way on the menu can be picked, at the first try.
   claim before ask(_, _, _) {
@@ -110,6 +123,15 @@ pub fn choose_change(fair: Fair, deal: Deal, edit kept: Coins) -> Coins {
 // Leaves off the ways that hand over a kept coin. If they all do, it leaves off none, since a
 // seller must make change when they can.
 fn menu_of(deal: Deal, kept: Coins) -> Deal {
+  claim result.offer == deal.offer
+  claim result.changes.is_empty() == deal.changes.is_empty()
+  claim result.changes
+    == if deal.changes.all(change => change.overlaps(kept)) {
+      deal.changes
+    } else {
+      deal.changes.filter(change => not change.overlaps(kept))
+    }
+
   sparing = deal.changes.filter(change => not change.overlaps(kept))
   if sparing.is_empty() { deal } else { Deal { ..deal, changes: sparing } }
 }
