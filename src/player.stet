@@ -139,6 +139,11 @@ fn menu_of(deal: Deal, kept: Coins) -> Deal {
 // Answers the commands that mean the same at every prompt, until another is typed, and returns
 // that.
 fn ask(fair: Fair, edit kept: Coins, prompt: Str) -> Command {
+  // A keep is never taken for a move or a choice of change.
+  claim if succeeds {
+    result is not :keep(_) and last commands.parse returned command and command == result
+  }
+
   loop {
     Console.print(prompt)
     line = (io.read_stdin_line(system.no_limit) else fail Left {}).utf8_lossy()
