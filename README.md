@@ -52,7 +52,8 @@ two names follow yours in the record: with just one, its home is still you. A sw
 three, but a rival with a turn to come may swap straight back.
 
 ## What's proved
-These hold for purses of any size.
+These hold for purses of any size. They're proved of each turn and each night. Reading what you type,
+printing what happens, and stringing the turns and nights into a fair are only tested.
 
 - In every sale, the payment minus the change is the ware's price. The buyer held the payment and
   the seller held the change, and no other coin moves.
@@ -62,23 +63,25 @@ These hold for purses of any size.
   the coins handed over and given back move, their givers held them, and no value is on both sides.
 - A swap of coins that you hold, with a rival, is refused exactly when no combination of their other
   coins makes the sum. A refused swap changes nothing.
-- The list of deals, which `ways` and the computer traders use, has every possible purchase and swap,
-  with every way to change it, and nothing else. Asking for one ware or rival picks out just those.
-  A trader who passes is said to be unable to buy or swap exactly when neither is possible.
-- On your turn you're asked for a move unless you can neither buy nor swap. The first offer of yours
-  that can be accepted is the trade that's made, and your turn is given up only if you pass, and then
-  at once.
-- When a rival buys from you or swaps with you, the menu has every way to make the change that hands
-  over no kept coin, or all the ways if each hands one over. So you give a kept coin as change only
-  when there's no other way. You're asked unless just one way is left, and a hint picks among them.
-  You may pick any by its number, and that's the change you give, whatever `keep` you type meanwhile.
-- Typing `keep` costs you no turn, coin or point. Which list it leaves you with is only tested.
+- `ways` and the computer traders work from a list of every possible purchase and swap, with every
+  way to make its change, and nothing else. Asking for one ware or rival picks out just those.
+- A trader who passes is said to be unable to buy or swap exactly when neither is possible.
+- On your turn you're asked for a move, unless you can neither buy nor swap. You're then asked until
+  you pass or offer a trade that the rules allow, and that's the move that's made.
+- When you owe change, the menu has every way that spares your kept coins, or all the ways if none
+  does. So you give a kept coin as change only when every way takes one.
+- If the menu would have just one way, it's given without asking. Otherwise you may pick any by its
+  number, and that's the change you give, even if you type `keep` first. A hint picks among the ways
+  on the menu.
+- A `keep` is never taken for a move or a choice of change, so typing it uses no turn and moves no
+  coin. Keeping can still cost you points later: a way that hands over a kept coin is left off the
+  menu even if it would rid you of the cursed coin.
 - The sale or swap that a computer trader makes is the one that it chose, with the other trader's
-  choice of change. Whatever deal and change a trader chooses, the rules allow it.
+  choice of change. It never chooses a trade or change that the rules forbid.
 - No sale, swap or jump makes or loses a coin. There is always exactly one cursed coin, and the record
   ends with its holder.
-- The record gains a name when a sale or a swap moves the coin, and then points to the home that was
-  worked out beforehand. That `ways` prints this home is only tested.
+- When a sale or a swap moves the cursed coin, the record gains its new holder, and its home is then
+  the one that's worked out for `ways`.
 - On nights 3, 6, 9 and 12, and no others, the coin goes two owners back, or to the first if there
   aren't two.
 - A purchase scores the ware's points for its buyer alone, sells that ware out and ends the turn.
@@ -92,9 +95,8 @@ These hold for purses of any size.
   2, 3 and 4 points cost 2–6, 5–9 and 8–12.
 - The winners are exactly the traders with the best score.
 
-The proofs start from a command that has been read, and stop before anything is printed. They take
-the table of wares, with their sellers and points, as given. They don't say that the program never
-panics, or that a fair ends.
+The proofs take the table of wares, with their sellers and points, as given. They don't say that the
+program never crashes, or that a fair ends.
 
 ## What's checked as it runs
 Nobody moves after the day's last turn, and no night comes before it or after the fair's end. Each
@@ -103,6 +105,7 @@ trade that a computer trader imagines is one that the rules allow. A slip there 
 ## What's only tested
 - Reading your commands, and printing what happened, including the lines of `ways` and their order,
   `hint` and why an offer was refused.
+- That the prompt ignores no move that you type, and that no command but `quit` leaves the fair.
 - That each `keep` replaces the list, that a refused one doesn't, and that it lasts through the fair.
 - That no deal or way to make change is listed twice.
 - The draws: that the opening purses differ, that any trader may get any of them, that each is the
