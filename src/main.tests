@@ -341,3 +341,36 @@ test "if every way hands over a kept coin, the player picks from them all" with 
     expect keeping_on_next_board(lines).starts_with("Keeping: ")
   })
 }
+
+test "a penniless player gets custom, and is asked for a move again" with scenarios {
+  with_game(() => {
+    // The input ends at Pip's next prompt, so the fair is left there.
+    lines = replies("buy kettle 2 5 7 7\nbuy ribbon 11\n", seed: 1548)
+    rest = following("Wren buys Pip's lantern (+4) for 11: pays 11 exactly.", lines)
+    expect rest[0].starts_with("Night 5:") and not rest.any(line => line.starts_with("Night 6:"))
+    expect rest.any(line => line.starts_with("> Pip (you)")) and rest.last() == farewell
+  })
+}
+
+test "the traders favor a poor stall in a watched fair too" with scenarios {
+  with_game(() => {
+    lines = run_command("--seed 100 --watch").stdout.lines().map(line => "{line}")
+    day = following("=== Day 4 of 12. The coin returns on night 6. ===", lines)
+    pips = day.find_where(line => line.starts_with("Pip buys")) else panic("Pip bought nothing")
+    expect day[pips + 1] == "Mab buys Pip's candles (+3) for 7: pays 7 exactly."
+  })
+}
+
+test "a purse worth 9 is poor, and its stall is favored over a dearer one" with scenarios {
+  with_game(() => {
+    expect replies("buy mask 7 7\n", seed: 329)[1]
+      == "Mab buys Pip's lantern (+4) for 8: pays 5 5 and gets 2 back."
+  })
+}
+
+test "a purse worth 10 isn't poor" with scenarios {
+  with_game(() => {
+    expect replies("buy mask 11\n", seed: 175)[1]
+      == "Mab buys Osric's kettle (+4) for 8: pays 3 5 exactly."
+  })
+}

@@ -68,12 +68,12 @@ test "a trader takes the better ware at the same price" (skill: Skill) {
   expect choose_offer(fair, skill) == offer(:honey, [:five])
 }
 
-test "all else being equal, a trader shops with someone who's hard up" {
+test "all else being equal, a trader shops with someone who's hard up" (skill: Skill) {
   lots: List<(Ware, Size)> = [(:figs, 5), (:ink, 5)]
   poor_mab = fair_with([[:five], [], [:eleven, :eleven], []], :wren, lots)
   poor_osric = fair_with([[:five], [:eleven, :eleven], [], []], :wren, lots)
-  expect choose_offer(poor_mab, :easy) == offer(:figs, [:five])
-  expect choose_offer(poor_osric, :easy) == offer(:ink, [:five])
+  expect choose_offer(poor_mab, skill) == offer(:figs, [:five])
+  expect choose_offer(poor_osric, skill) == offer(:ink, [:five])
 }
 
 test "on the last turn, a trader takes the better ware, however poor a rival is" (skill: Skill) {
