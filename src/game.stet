@@ -99,6 +99,11 @@ fn Game.play_turn(edit self) {
     }
   }
 
+  // No computer trader passes over a poor rival's stall for one that's no better.
+  claim before view.trade(fair, offer, _) {
+    fair.buyer() == old @human or not rivals.shuts_out_poor(fair, offer)
+  }
+
   // Just one turn is taken, and a player who leaves has changed nothing.
   claim if succeeds {
     @fair.day == old @fair.day and @fair.turns_taken == old @fair.turns_taken + 1

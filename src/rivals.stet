@@ -13,10 +13,42 @@ pub table Skill | foresight: Size {
 // Prospects are in hundredths of a point.
 const point = 100
 
+// Says whether making this offer would pass over a poor rival who has as good a one. This and the
+// next three are worded from the rules, and not from the code that chooses.
+pub spec fn shuts_out_poor(fair: Fair, offer: Offer) -> Bool {
+  any other: Offer, change: Coins {
+    fair.can_trade(other, change) and must_give_way(fair, offer, other)
+  }
+}
+
+spec fn must_give_way(fair: Fair, offer: Offer, other: Offer) -> Bool {
+  offer.aim is :buy(ware)
+    and other.aim is :buy(theirs)
+    and leaves_curse_alone(fair, offer)
+    and leaves_curse_alone(fair, other)
+    and not counts_as_poor(fair, ware.seller)
+    and counts_as_poor(fair, theirs.seller)
+    and theirs.points >= ware.points
+    and fair.market.price(ware) is some(price)
+    and fair.market.price(theirs) is some(their_price)
+    and their_price <= price
+}
+
+spec fn leaves_curse_alone(fair: Fair, offer: Offer) -> Bool {
+  not offer.payment.has_curse() and every change: Coins {
+    if fair.can_trade(offer, change) { not change.has_curse() }
+  }
+}
+
+spec fn counts_as_poor(fair: Fair, trader: Trader) -> Bool {
+  fair.ledger.purse(trader).value() < 10
+    and (fair.day < 12 or any turn in fair.turns_taken..4 { fair.order()[turn] == trader })
+}
+
 // Returns the buyer's best deal, or none if they do best to pass.
 pub fn choose_deal(fair: Fair, skill: Skill) -> Deal? {
   require not fair.is_dusk()
-  claim if result is some(deal) { fair.is_deal(deal) }
+  claim if result is some(deal) { fair.is_deal(deal) and not shuts_out_poor(fair, deal.offer) }
 
   trade = try best_trade(fair, skill.foresight)
   fair.deals().first_where(deal => deal.offer == trade.offer)

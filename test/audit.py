@@ -68,6 +68,13 @@ def offers(buyer, purses, prices):
                     yield ware, payment, {change for change in changes if sum(change) == owed}
 
 
+def plain_purchases(buyer, purses, prices):
+    return [
+        (ware, payment) for ware, payment, changes in offers(buyer, purses, prices)
+        if changes and not any(CURSED in handful for handful in [payment, *changes])
+    ]
+
+
 def ways_to_swap(purse, payment):
     return {way for way in ways_to_make(purse, sum(payment)) if not set(way) & set(payment)}
 
@@ -98,7 +105,7 @@ class Audit:
         self.purses, self.scores, self.record = {}, Counter(), []
         self.prices, self.sold = {}, set()  # since the last delivery
         self.day, self.expected, self.news = 0, None, []
-        self.waiting, self.passes, self.rows = [], [], 0  # today
+        self.waiting, self.passes, self.purchases, self.rows = [], [], [], 0  # today
         self.questions, self.reply, self.judge_reply = [], [], None
         self.moves = None  # Pip's, worked out once a turn
         self.menu, self.chosen_change = [], None
@@ -155,11 +162,28 @@ class Audit:
             self.seen[f"{name} {words}"] += 1
         self.passes = []
 
+    def poor(self):
+        with_turns = STALLS if self.day < 12 else self.waiting
+        return {name for name in with_turns if value(self.purses[name]) < 10}
+
+    def judge_purchase(self, buyer, ware, payment, poor, purses, sold):
+        prices = self.for_sale(sold)
+        plain = plain_purchases(buyer, purses, prices)
+        if (ware, payment) in plain and SELLER[ware] not in poor:
+            for other, _ in plain:
+                if SELLER[other] in poor:
+                    is_as_good = POINTS[other] >= POINTS[ware] and prices[other] <= prices[ware]
+                    assert not is_as_good, f"{buyer} bought {ware}, and not {other}"
+                    self.seen["poor stall had nothing as good"] += 1
+
     def sale(self, buyer, seller, ware, points, price, payment, change):
         payment, change = coins(payment), coins(change or "")
         assert value(payment) - value(change) == int(price)
         assert seller == SELLER[ware] and ware not in self.sold
         self.see_price(ware, points, price)
+        if buyer != "Pip" or self.is_watching:  # Like a pass, this is judged at night.
+            position = self.poor(), deepcopy(self.purses), set(self.sold)
+            self.purchases.append((buyer, ware, tuple(sorted(payment.elements())), *position))
         self.trade(buyer, seller, payment, change, ways_to_make(self.purses[seller], value(change)))
         self.sold.add(ware)
         self.scores[buyer] += int(points)
@@ -201,6 +225,8 @@ class Audit:
     def night(self, day, holder):
         assert int(day) == self.day and not self.waiting
         self.judge_passes()
+        while self.purchases:
+            self.judge_purchase(*self.purchases.pop())
         assert [name for name, purse in self.purses.items() if purse[CURSED]] == [holder]
         self.scores[holder] -= 2
         if self.day % 3 == 0:
@@ -474,6 +500,7 @@ assert all(seen[event] for event in ["swap refused", "forced_by_swap", "dragged_
 assert seen["way of more than 5 coins"] and seen["chose coins to swap"]
 assert all(seen[event] for event in ["menu cut", "spared the menu", "keep at the menu"])
 assert seen["menu of only kept coins"] and seen["had to give a kept coin"]
+assert seen["poor stall had nothing as good"]
 for name in STALLS:
     for event in ["first owner", "swaps", "passes", "can't buy or swap"]:
         assert seen[f"{name} {event}"]
