@@ -23,7 +23,8 @@
     then points.
 11. Typing `keep` costs me no turn, coin or point.
 12. The change that I pick by its number is the change that I give.
-13. A fair in which I never type `keep` prints what it did before there was `keep`, but for the help.
+13. No computer trader makes a plain purchase from a rival who isn't poor, when a poor rival has a
+    plain one of at least as many points at no higher a price. README.md says what's plain and poor.
 
 ## Other rules that a player would notice
 - Each day opens one seat further round the square, so each trader has the last turn before one return.
@@ -55,7 +56,9 @@
   is as good. They give back what suits them, and those who look ahead reckon with others' swaps.
 - A watched fair takes under a second. A seed fixes the opening purses and the prices.
 - The computer traders play for the widest lead over all their rivals, even where that misses a win.
-- The computer traders see only what the player sees. They favor the stall of anyone with less than
-  10 in their purse and a turn left to spend it in, so that a poor player is less often left with
-  nothing to do. On the fair's last turn, only the final scores sway them.
+- The computer traders see only what the player sees. Beyond rule 13, they lean a little toward any
+  poor stall. On the fair's last turn nobody else is poor, and only the final scores sway them.
+- A computer trader first judges all its moves, and rule 13 only replaces the purchase that came out
+  best. The replacement is made even if a swap, a pass or another purchase is judged better than it.
+  The turns that a sharp trader imagines, when it looks ahead, are played without rule 13.
 - `quit`, or the end of the input, leaves the fair with exit code 0. Nothing is saved.

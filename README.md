@@ -45,6 +45,12 @@ alone shows it, as the board does. It works at either prompt and costs no turn, 
 already shown stays as it is. You can't keep the cursed coin, and on your own turn you may still spend
 or swap any coin. Your rivals don't know what you keep.
 
+The computer traders favor a poor stall. A trader is *poor* if their purse is worth less than 10 and
+they have a turn left in the fair. A purchase is *plain* if the cursed coin is neither in the payment
+nor in any way to make its change. A computer trader, easy or sharp, never makes a plain purchase from
+a rival who isn't poor, when it could make a plain one from a poor rival for at least as many points,
+at no higher a price. It makes whichever of those it judges best instead. You may buy where you like.
+
 Three tricks are worth knowing. *Force* the coin on someone who has already had their turn. *Strip*
 a purse of the coins that the holder needs as change. And when the coin is about to come home to
 you, overpay its holder to *drag* it out, so that it goes home to someone else. That only works if
@@ -78,6 +84,9 @@ printing what happens, and stringing the turns and nights into a fair are only t
   menu even if it would rid you of the cursed coin.
 - The sale or swap that a computer trader makes is the one that it chose, with the other trader's
   choice of change. It never chooses a trade or change that the rules forbid.
+- No computer trader makes a plain purchase from a rival who isn't poor, when a poor rival has a plain
+  one of at least as many points at no higher a price. If that's what it liked best, it makes the one
+  of those that it expects the most of. Otherwise its choice stands.
 - No sale, swap or jump makes or loses a coin. There is always exactly one cursed coin, and the record
   ends with its holder.
 - When a sale or a swap moves the cursed coin, the record gains its new holder, and its home is then
@@ -110,7 +119,7 @@ trade that a computer trader imagines is one that the rules allow. A slip there 
 - That no deal or way to make change is listed twice.
 - The draws: that the opening purses differ, that any trader may get any of them, that each is the
   coin's first owner about a quarter of the time, and that every price comes up.
-- Which deal and change a computer trader prefers, and when it chooses to pass. On the fair's last
+- How a computer trader judges deals and change, and when it chooses to pass. On the fair's last
   turn, it's tested never to miss an ending that's better for it and no better for any rival.
 - The loop that strings the turns and nights into a fair, and the options.
 
@@ -118,4 +127,5 @@ test/audit.py plays 160 fairs through the built program, keeping coins in 60 of 
 more. It keeps books of its own, and checks against them the order of turns, every trader's sales,
 swaps and passes, the refusals, the starred news, the boards, the nights and the results, and what
 `ways`, `record`, `keep` and the menu of change print. Of a `hint`, it checks only that the move is
-allowed. It also checks that each watched fair takes under a second.
+allowed. It also checks that no computer trader passes over a poor stall as above, and that each
+watched fair takes under a second.

@@ -13,6 +13,9 @@ pub table Skill | foresight: Size {
 // Prospects are in hundredths of a point.
 const point = 100
 
+// A purse that's worth less than this is hard up.
+const poverty_line = 10
+
 // Says whether making this offer would pass over a poor rival who has as good a one. This and the
 // next three are worded from the rules, and not from the code that chooses.
 pub spec fn shuts_out_poor(fair: Fair, offer: Offer) -> Bool {
@@ -45,14 +48,74 @@ spec fn counts_as_poor(fair: Fair, trader: Trader) -> Bool {
     and (fair.day < 12 or any turn in fair.turns_taken..4 { fair.order()[turn] == trader })
 }
 
-// Returns the buyer's best deal, or none if they do best to pass.
+// Returns the buyer's best deal, or none if they do best to pass. If a poor rival has deals that
+// are as good on their face, it's the best of those, even if passing would be better.
 pub fn choose_deal(fair: Fair, skill: Skill) -> Deal? {
   require not fair.is_dusk()
   claim if result is some(deal) { fair.is_deal(deal) and not shuts_out_poor(fair, deal.offer) }
 
+  // That's all that overrules their judgement, and they then make one of the purchases that did.
+  claim match best_trade(fair, skill.foresight) {
+    none => result is none
+    some(first) => result is some(deal)
+      and if shuts_out_poor(fair, first.offer) {
+        must_give_way(fair, first.offer, deal.offer)
+      } else {
+        deal.offer == first.offer
+      }
+  }
+
+  // It's the one of them that they expect the most of.
+  claim if result is some(deal) and best_trade(fair, skill.foresight) is some(first) {
+    every other in fair.deals() {
+      if must_give_way(fair, first.offer, other.offer) {
+        settle(fair, other, skill.foresight).buyers_lead
+          <= settle(fair, deal, skill.foresight).buyers_lead
+      }
+    }
+  }
+
   trade = try best_trade(fair, skill.foresight)
-  fair.deals().first_where(deal => deal.offer == trade.offer)
-    else panic("a trade comes from a deal")
+  deals = fair.deals()
+  best =
+    deals.first_where(deal => deal.offer == trade.offer) else panic("a trade comes from a deal")
+
+  kinder = deals.filter(deal => is_kinder(fair, deal, best))
+  prove every deal in kinder {
+    fair.is_deal(deal) and must_give_way(fair, best.offer, deal.offer)
+  }
+
+  prove if kinder.size > 0 { fair.can_trade(kinder[0].offer, kinder[0].changes[0]) }
+  prove kinder.is_empty() == not shuts_out_poor(fair, best.offer)
+  kinder.max_by(deal => settle(fair, deal, skill.foresight).rank()) else best
+}
+
+// Says whether `deal` gets as many points from a poor rival as `other` does from one who isn't, for
+// no more, and both are plain.
+fn is_kinder(fair: Fair, deal: Deal, other: Deal) -> Bool {
+  claim if fair.is_deal(deal) and fair.is_deal(other) {
+    result == must_give_way(fair, other.offer, deal.offer)
+  }
+
+  price = plain_price(fair, deal) else return false
+  other_price = plain_price(fair, other) else return false
+  is_poor(fair, deal.offer.seller())
+    and not is_poor(fair, other.offer.seller())
+    and deal.offer.points() >= other.offer.points()
+    and price <= other_price
+}
+
+// Returns the deal's price if it's a plain purchase: one that can't move the cursed coin.
+fn plain_price(fair: Fair, deal: Deal) -> Size? {
+  :buy(ware) = deal.offer.aim else return none
+  if deal.offer.payment.has_curse() or deal.changes.any(way => way.has_curse()) { return none }
+  fair.market.price(ware)
+}
+
+fn is_poor(fair: Fair, trader: Trader) -> Bool {
+  claim result == counts_as_poor(fair, trader)
+
+  fair.ledger.purse(trader).value() < poverty_line and turns_left(fair, trader) > 0
 }
 
 // Returns the change that the seller does best to give.
@@ -65,15 +128,16 @@ pub fn choose_change(fair: Fair, deal: Deal, skill: Skill) -> Coins {
 // A deal with its change chosen, and what the buyer expects to come of it.
 type Trade { offer: Offer, change: Coins, buyers_lead: Int }
 
+// Between trades that are as good, a purchase wins, and then the payment of fewer coins.
+fn Trade.rank(self) -> (Int, Bool, Int) {
+  (@buyers_lead, @offer.is_purchase(), -@offer.payment.size())
+}
+
 fn best_trade(fair: Fair, foresight: Size) -> Trade? {
   var passed = fair
   passed.pass()
   trades = fair.deals().map(deal => settle(fair, deal, foresight))
-
-  // Between trades that are as good, a purchase wins, and then the plainer payment.
-  best = try trades.max_by(
-    trade => (trade.buyers_lead, trade.offer.is_purchase(), -trade.offer.payment.size())
-  )
+  best = try trades.max_by(trade => trade.rank())
 
   // A swap is only worth making if it does better than a pass.
   gain = best.buyers_lead - lead(play_on(passed, foresight), fair.buyer())
@@ -149,7 +213,7 @@ fn prospects(fair: Fair, trader: Trader) -> Int {
 // an empty purse.
 fn pity(fair: Fair, trader: Trader) -> Int {
   if turns_left(fair, trader) == 0 { return 0 }
-  60 * max(10 - fair.ledger.purse(trader).value(), 0)
+  60 * max(poverty_line - fair.ledger.purse(trader).value(), 0)
 }
 
 // Money scores nothing, so it matters less to the rich, and less as the fair runs out.

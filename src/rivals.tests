@@ -76,6 +76,29 @@ test "all else being equal, a trader shops with someone who's hard up" (skill: S
   expect choose_offer(poor_osric, skill) == offer(:ink, [:five])
 }
 
+// Mab is poor. Pip's 11 would get one coin back from her, and three from Osric, which he'd prefer.
+fn beside_poor_mab(lots: [(Ware, Size)]) -> Fair {
+  fair_with([[:eleven], [:two, :seven], [:two, :two, :three, :eleven], []], :wren, lots)
+}
+
+test "a trader buys from a poor rival, though it would get better change elsewhere" (skill: Skill) {
+  expect choose_offer(beside_poor_mab([(:eggs, 4), (:nails, 4)]), skill) == offer(:eggs, [:eleven])
+}
+
+test "a poor rival's ware may be passed over if it scores less or costs more" {
+  expect choose_offer(beside_poor_mab([(:eggs, 4), (:ink, 4)]), :easy) == offer(:ink, [:eleven])
+  expect choose_offer(beside_poor_mab([(:eggs, 9), (:nails, 4)]), :easy) == offer(:nails, [:eleven])
+}
+
+test "on the last day, a rival is only poor until they've had their turn" (skill: Skill) {
+  lots: List<(Ware, Size)> = [(:candles, 7), (:figs, 7), (:ink, 7)]
+  var fair = fair_with([[:five, :seven], [:two, :seven], [:five, :seven], []], :wren, lots)
+  fair.wait_for(last_day, :pip)  // Mab and Osric are still to play, in that order.
+  expect choose_offer(fair, skill) == offer(:figs, [:seven])
+  fair.wait_for(last_day, :osric)
+  expect choose_offer(fair, skill) == offer(:candles, [:seven])
+}
+
 test "on the last turn, a trader takes the better ware, however poor a rival is" (skill: Skill) {
   lots: List<(Ware, Size)> = [(:figs, 8), (:lantern, 8)]
   var fair = fair_with([[:eleven, :eleven], [], [:three, :five], []], :wren, lots)
