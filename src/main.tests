@@ -374,3 +374,33 @@ test "a purse worth 10 isn't poor" with scenarios {
       == "Mab buys Osric's kettle (+4) for 8: pays 3 5 exactly."
   })
 }
+
+test "keeping a coin doesn't hide the chance to be rid of the cursed one" with scenarios {
+  with_game(() => {
+    lines = replies("keep 2\npass\npass\npass\nhint\n2\n", seed: 55)
+    menu = following("Mab hands you 11 11, and you owe 22 in other coins:", lines)
+    expect menu[0] == "  1)  give 5 5 5 7  leaving you 2 3 11 11 13*"
+    expect menu[1].starts_with("  2)  give 2 7 13*  leaving you 3 5 5 5 11 11")
+    expect menu[2..8] == [
+      "Which change? (a number from 1 to 2)",
+      "Hint: give 2 7 13*",
+      "Which change? (a number from 1 to 2)",
+      "Mab swaps with Pip: pays 11 11 and gets 2 7 13* back.",
+      "  * The cursed coin comes out in Mab's change!",
+      "Night 3: the coin whispers in Mab's purse (-2).",
+    ]
+  })
+}
+
+test "keeping a coin doesn't give the cursed one away unasked" with scenarios {
+  with_game(() => {
+    lines = replies("keep 2 3\npass\n1\n", seed: 50)
+    menu = following("Wren pays 7 11 for your candles, and you owe 13 in change:", lines)
+    expect menu[0].starts_with("  1)  give 3 5 5  leaving you 7 7 11 13*")
+    expect menu[1..4] == [
+      "  2)  give 13*    leaving you 3 5 5 7 7 11",
+      "Which change? (a number from 1 to 2)",
+      "Wren buys Pip's candles (+3) for 5: pays 7 11 and gets 3 5 5 back.",
+    ]
+  })
+}
