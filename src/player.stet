@@ -96,6 +96,12 @@ pub fn choose_change(fair: Fair, deal: Deal, edit kept: Coins) -> Coins {
     last ask returned :pick(number) and ways.get(number - 1) == result
   }
 
+  // If the change could either hand over the cursed coin or not, they're offered both.
+  claim if is_curse_optional(deal.changes) {
+    view.change_menu called
+      and every view.change_menu(_, shown) returned _ { is_curse_optional(shown.changes) }
+  }
+
   // A hint picks among the ways that are shown.
   claim before rivals.choose_change(_, shown, _) { shown.changes == ways }
 
@@ -118,6 +124,10 @@ pub fn choose_change(fair: Fair, deal: Deal, edit kept: Coins) -> Coins {
       else => Console.print("A seller must make change when they can.")
     }
   }
+}
+
+spec fn is_curse_optional(ways: [Coins]) -> Bool {
+  ways.any(way => way.has_curse()) and ways.any(way => not way.has_curse())
 }
 
 // Leaves off the ways that hand over a kept coin. If they all do, it leaves off none, since a
