@@ -25,6 +25,7 @@
 12. The change that I pick by its number is the change that I give.
 13. No computer trader makes a plain purchase from a rival who isn't poor, when a poor rival has a
     plain one of at least as many points at no higher a price. README.md says what's plain and poor.
+14. Whatever I keep, if my change could either hand over the cursed coin or not, I'm offered both.
 
 ## Other rules that a player would notice
 - Each day opens one seat further round the square, so each trader has the last turn before one return.
@@ -40,8 +41,7 @@
   or the rival can't make the sum. A missing or unknown name gets one line on how to type a swap.
 - The player is asked about change, for a sale or a swap, only when more than one way is left on the
   menu. They answer with its number, though the hint there names the coins of the best way shown.
-- A way that hands over a kept value is left off the menu, even if the payment brings in another coin
-  of that value. The rest keep their order, and are numbered from 1.
+- A way counts as handing over a kept coin even if the payment brings in another of that value.
 - `keep` works at either prompt, but a menu that's already shown stays as it is. It takes coins that
   the player doesn't hold yet, counts a repeat once, and answers with the list, smallest first.
 - A `keep` is refused for a word that's no coin, as `none` is beside others, and only then for the

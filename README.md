@@ -37,13 +37,16 @@ and `ways figs` or `ways wren` just some of them. A line that may move the curse
 home that it would then have. `hint` suggests a move, and there are also `pass`, `look`, `record`,
 `help` and `quit`.
 
-Small coins are what let you pay exactly, so you can say which to hang on to. After `keep 2 3`, the
-ways that hand over a 2 or a 3 are left off the menu when you owe change, for a sale or a swap, and if
-just one way is left, it's given without asking. If every way takes a kept coin, you must still make
-change, so none is left off. Each `keep` replaces the last, `keep none` clears the list, and `keep`
-alone shows it, as the board does. It works at either prompt and costs no turn, though a menu that's
-already shown stays as it is. You can't keep the cursed coin, and on your own turn you may still spend
-or swap any coin. Your rivals don't know what you keep.
+Small coins are what let you pay exactly, so you can say which to hang on to, as in `keep 2 3`. When
+you owe change, for a sale or a swap, the ways that hand over the cursed coin are one group, and the
+other ways another. Within each group, the ways that hand over a kept coin are left off the menu,
+unless they all do. So `keep` never decides who gets the cursed coin. What's left keeps its order and
+is numbered from 1, and if it's just one way, that's given without asking.
+
+Each `keep` replaces the last, `keep none` clears the list, and `keep` alone shows it, as the board
+does. It works at either prompt and costs no turn, though a menu that's already shown stays as it is.
+You can't keep the cursed coin, and on your own turn you may still spend or swap any coin. Your rivals
+don't know what you keep.
 
 The computer traders favor a poor stall. A trader is *poor* if their purse is worth less than 10 and
 they have a turn left in the fair. A purchase is *plain* if the cursed coin is neither in the payment
@@ -74,14 +77,14 @@ printing what happens, and stringing the turns and nights into a fair are only t
 - A trader who passes is said to be unable to buy or swap exactly when neither is possible.
 - On your turn you're asked for a move, unless you can neither buy nor swap. You're then asked until
   you pass or offer a trade that the rules allow, and that's the move that's made.
-- When you owe change, the menu has every way that spares your kept coins, or all the ways if none
-  does. So you give a kept coin as change only when every way takes one.
+- When you owe change, the menu has every way in each group that spares your kept coins, or the whole
+  group if none does. So you give a kept coin as change only when every way in its group takes one.
+- Whatever you keep, if your change could either hand over the cursed coin or not, you're offered both.
 - If the menu would have just one way, it's given without asking. Otherwise you may pick any by its
   number, and that's the change you give, even if you type `keep` first. A hint picks among the ways
   on the menu.
 - A `keep` is never taken for a move or a choice of change, so typing it uses no turn and moves no
-  coin. Keeping can still cost you points later: a way that hands over a kept coin is left off the
-  menu even if it would rid you of the cursed coin.
+  coin.
 - The sale or swap that a computer trader makes is the one that it chose, with the other trader's
   choice of change. It never chooses a trade or change that the rules forbid.
 - No computer trader makes a plain purchase from a rival who isn't poor, when a poor rival has a plain

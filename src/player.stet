@@ -80,9 +80,11 @@ pub fn choose_change(fair: Fair, deal: Deal, edit kept: Coins) -> Coins {
   require not fair.is_dusk()
   claim if succeeds { deal.changes.has(result) }
 
-  // A kept coin is only handed over if there's no other way to make the change.
+  // A kept coin is only handed over if no way that does the same with the cursed coin spares them.
   claim if succeeds and result.overlaps(old kept) {
-    every change in deal.changes { change.overlaps(old kept) }
+    every change in deal.changes {
+      if change.has_curse() == result.has_curse() { change.overlaps(old kept) }
+    }
   }
 
   // The menu goes by what was kept when the change fell due, whatever is typed at its prompt.
@@ -130,20 +132,22 @@ spec fn is_curse_optional(ways: [Coins]) -> Bool {
   ways.any(way => way.has_curse()) and ways.any(way => not way.has_curse())
 }
 
-// Leaves off the ways that hand over a kept coin. If they all do, it leaves off none, since a
-// seller must make change when they can.
+// The ways that hand over the cursed coin are one group, and the rest another. In each, this leaves
+// off the ways that hand over a kept coin, unless they all do.
 fn menu_of(deal: Deal, kept: Coins) -> Deal {
   claim result.offer == deal.offer
   claim result.changes.is_empty() == deal.changes.is_empty()
-  claim result.changes
-    == if deal.changes.all(change => change.overlaps(kept)) {
-      deal.changes
-    } else {
-      deal.changes.filter(change => not change.overlaps(kept))
+  claim result.changes == deal.changes.filter(
+    way => not way.overlaps(kept) or every other in deal.changes {
+      if other.has_curse() == way.has_curse() { other.overlaps(kept) }
     }
+  )
 
-  sparing = deal.changes.filter(change => not change.overlaps(kept))
-  if sparing.is_empty() { deal } else { Deal { ..deal, changes: sparing } }
+  sparing = deal.changes.filter(way => not way.overlaps(kept))
+  changes = deal.changes.filter(
+    way => not way.overlaps(kept) or sparing.all(other => other.has_curse() != way.has_curse())
+  )
+  Deal { ..deal, changes }
 }
 
 // Answers the commands that mean the same at every prompt, until another is typed, and returns

@@ -87,8 +87,13 @@ def swaps(trader, purses):
                 yield rival, payment, ways_to_swap(purses[rival], payment)
 
 
+def sparing(group, kept):
+    return {way for way in group if not kept & set(way)} or group
+
+
 def on_menu(ways, kept):
-    return {way for way in ways if not kept & set(way)} or ways
+    cursed = {way for way in ways if CURSED in way}
+    return sparing(cursed, kept) | sparing(ways - cursed, kept)
 
 
 def moves(trader, purses, prices):
@@ -398,6 +403,9 @@ class Audit:
             ways = ways_to_swap(purse, list(coins(paid).elements()))
         self.seen["menu cut"] += on_menu(ways, self.kept_at_menu) != ways
         self.seen["menu of only kept coins"] += all(self.kept_at_menu & set(way) for way in ways)
+        self.seen["menu of both groups"] += (
+            on_menu(ways, self.kept_at_menu) != sparing(ways, self.kept_at_menu)
+        )
         ways = on_menu(ways, self.kept_at_menu)
         assert [int(number) for number, *_ in rows] == list(range(1, count + 1)) and count > 1
         assert sorted(give for _, give, _ in rows) == sorted(map(faces, ways))
@@ -500,7 +508,7 @@ assert all(seen[event] for event in ["swap refused", "forced_by_swap", "dragged_
 assert seen["way of more than 5 coins"] and seen["chose coins to swap"]
 assert all(seen[event] for event in ["menu cut", "spared the menu", "keep at the menu"])
 assert seen["menu of only kept coins"] and seen["had to give a kept coin"]
-assert seen["poor stall had nothing as good"]
+assert seen["menu of both groups"] and seen["poor stall had nothing as good"]
 for name in STALLS:
     for event in ["first owner", "swaps", "passes", "can't buy or swap"]:
         assert seen[f"{name} {event}"]
