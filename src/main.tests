@@ -336,9 +336,24 @@ test "a coin that comes after the keep is kept too, and in a swap" with scenario
 test "if every way hands over a kept coin, the player picks from them all" with scenarios {
   with_game(() => {
     lines = following(demand, replies("keep {each("7", "3 5")}\npass\nhint\n1\n", seed: 51))
-    expect lines[..7] == following(demand, replies("pass\nhint\n1\n", seed: 51))[..7]
+    unmarked = lines[..7].map(line => "{line.cut_text("  gives up kept ").0.trim_end()}")
+    expect unmarked == following(demand, replies("pass\nhint\n1\n", seed: 51))[..7]
     expect lines[6] == candles_sold("2 3 5 7")
     expect keeping_on_next_board(lines).starts_with("Keeping: ")
+  })
+}
+
+test "each way names the kept coins that it gives up, whatever is kept afterward" with scenarios {
+  with_game(() => {
+    expect following(demand, replies("keep 2 7\npass\nkeep 5\n2\n", seed: 51))[..7] == [
+      "  1)  give 2 3 5 7  leaving you 5 7 11 11 13*    gives up kept 2 7",
+      "  2)  give 5 5 7    leaving you 2 3 7 11 11 13*  gives up kept 7",
+      "  3)  give 3 7 7    leaving you 2 5 5 11 11 13*  gives up kept 7 7",
+      "Which change? (a number from 1 to 3)",
+      "Keeping: 5",
+      "Which change? (a number from 1 to 3)",
+      candles_sold("5 5 7"),
+    ]
   })
 }
 
@@ -379,9 +394,9 @@ test "keeping a coin doesn't hide the chance to be rid of the cursed one" with s
   with_game(() => {
     lines = replies("keep 2\npass\npass\npass\nhint\n2\n", seed: 55)
     menu = following("Mab hands you 11 11, and you owe 22 in other coins:", lines)
-    expect menu[0] == "  1)  give 5 5 5 7  leaving you 2 3 11 11 13*"
-    expect menu[1].starts_with("  2)  give 2 7 13*  leaving you 3 5 5 5 11 11")
-    expect menu[2..8] == [
+    expect menu[..8] == [
+      "  1)  give 5 5 5 7  leaving you 2 3 11 11 13*",
+      "  2)  give 2 7 13*  leaving you 3 5 5 5 11 11  gives up kept 2",
       "Which change? (a number from 1 to 2)",
       "Hint: give 2 7 13*",
       "Which change? (a number from 1 to 2)",
@@ -396,8 +411,8 @@ test "keeping a coin doesn't give the cursed one away unasked" with scenarios {
   with_game(() => {
     lines = replies("keep 2 3\npass\n1\n", seed: 50)
     menu = following("Wren pays 7 11 for your candles, and you owe 13 in change:", lines)
-    expect menu[0].starts_with("  1)  give 3 5 5  leaving you 7 7 11 13*")
-    expect menu[1..4] == [
+    expect menu[..4] == [
+      "  1)  give 3 5 5  leaving you 7 7 11 13*    gives up kept 3",
       "  2)  give 13*    leaving you 3 5 5 7 7 11",
       "Which change? (a number from 1 to 2)",
       "Wren buys Pip's candles (+3) for 5: pays 7 11 and gets 3 5 5 back.",
