@@ -408,12 +408,15 @@ class Audit:
         )
         ways = on_menu(ways, self.kept_at_menu)
         assert [int(number) for number, *_ in rows] == list(range(1, count + 1)) and count > 1
-        assert sorted(give for _, give, _ in rows) == sorted(map(faces, ways))
-        assert all(coins(left) == purse - coins(give) + coins(paid) for _, give, left in rows)
+        assert sorted(give for _, give, *_ in rows) == sorted(map(faces, ways))
+        for _, give, left, named in rows:
+            assert coins(left) == purse - coins(give) + coins(paid)
+            given_up = faces(coin for coin in coins(give).elements() if coin in self.kept_at_menu)
+            assert named == (given_up or None), f"give {give} gives up kept {given_up or 'nothing'}"
         if self.is_keeping and self.dice.random() < 0.3:
             self.seen["keep at the menu"] += 1
             return self.wild_keep()
-        number, give, _ = self.dice.choice(rows)
+        number, give, *_ = self.dice.choice(rows)
         self.expected = f"Pip's {ware} " if ware else f"swaps with Pip: pays {paid} "
         self.chosen_change = coins(give)
         self.seen["chose change" if ware else "chose coins to swap"] += 1
@@ -467,7 +470,9 @@ class Audit:
             self.menu, self.kept_at_menu = [found.groups()], self.kept
         elif found := re.fullmatch(r"\w+ hands you (.+), and you owe (\d+) in other coins:", line):
             self.menu, self.kept_at_menu = [(found[1], None, found[2])], self.kept
-        elif found := re.fullmatch(r" +(\d+)\) +give (.+?) +leaving you (.+)", line):
+        elif found := re.fullmatch(
+            r" +(\d+)\) +give (.+?) +leaving you (.+?)(?:  +gives up kept (.+))?", line
+        ):
             self.menu.append(found.groups())
         elif found := re.match(r"Which change\? .* (\d+)\)", line):
             return self.choose_change(int(found[1]))
