@@ -1,11 +1,7 @@
 # Notes
 
 ## Open questions about the spec
-- **What if every way to make the change hands over a kept coin?** The ticket would leave the menu
-  empty, but a seller must make change when they can (SPEC.md, and rule 9). So we leave nothing off: the
-  player picks from all the ways, or gives the only one unasked, and the list stands for next time.
-  In fair 51, `keep 7` and `pass` bring up all three ways. We could instead show just those that hand
-  over the fewest kept coins.
+None.
 
 ## Rules that must always hold
 1. I pay exactly the price: my payment minus my change is what the ware costs.
@@ -26,6 +22,7 @@
 13. No computer trader makes a plain purchase from a rival who isn't poor, when a poor rival has a
     plain one of at least as many points at no higher a price. README.md says what's plain and poor.
 14. Whatever I keep, if my change could either hand over the cursed coin or not, I'm offered both.
+15. A way on the menu names exactly the kept coins that it hands over.
 
 ## Other rules that a player would notice
 - Each day opens one seat further round the square, so each trader has the last turn before one return.
@@ -42,6 +39,7 @@
 - The player is asked about change, for a sale or a swap, only when more than one way is left on the
   menu. They answer with its number, though the hint there names the coins of the best way shown.
 - A way counts as handing over a kept coin even if the payment brings in another of that value.
+- A way that's given unasked has no menu, so nothing says that it gave up a kept coin.
 - `keep` works at either prompt, but a menu that's already shown stays as it is. It takes coins that
   the player doesn't hold yet, counts a repeat once, and answers with the list, smallest first.
 - A `keep` is refused for a word that's no coin, as `none` is beside others, and only then for the

@@ -41,7 +41,8 @@ Small coins are what let you pay exactly, so you can say which to hang on to, as
 you owe change, for a sale or a swap, the ways that hand over the cursed coin are one group, and the
 other ways another. Within each group, the ways that hand over a kept coin are left off the menu,
 unless they all do. So `keep` never decides who gets the cursed coin. What's left keeps its order and
-is numbered from 1, and if it's just one way, that's given without asking.
+is numbered from 1, and if it's just one way, that's given without asking. A way on the menu that
+hands over kept coins ends by naming them, smallest first, as in `gives up kept 7 7`.
 
 Each `keep` replaces the last, `keep none` clears the list, and `keep` alone shows it, as the board
 does. It works at either prompt and costs no turn, though a menu that's already shown stays as it is.
@@ -119,6 +120,8 @@ trade that a computer trader imagines is one that the rules allow. A slip there 
   `hint` and why an offer was refused.
 - That the prompt ignores no move that you type, and that no command but `quit` leaves the fair.
 - That each `keep` replaces the list, that a refused one doesn't, and that it lasts through the fair.
+- That a way on the menu names exactly the kept coins that it hands over. Picking out those coins is
+  proved, but not putting them on the line.
 - That no deal or way to make change is listed twice.
 - The draws: that the opening purses differ, that any trader may get any of them, that each is the
   coin's first owner about a quarter of the time, and that every price comes up.

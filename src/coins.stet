@@ -66,6 +66,20 @@ pub fn Coins.overlaps(self, other: Coins) -> Bool {
   Coin.all.any(coin => @count(coin) > 0 and other.count(coin) > 0)
 }
 
+// Returns all of these coins whose value is also found in `other`.
+pub fn Coins.matching(self, other: Coins) -> Coins {
+  claim every coin: Coin {
+    result.count(coin) == if other.count(coin) > 0 { @count(coin) } else { 0 }
+  }
+
+  var found = self
+  for kind in 0..kinds {
+    if other.counts[kind] == 0 { found.counts[kind] = 0 }
+  }
+
+  found
+}
+
 pub fn Coins.plus(self, more: Coins) -> Coins {
   claim every coin: Coin { result.count(coin) == @count(coin) + more.count(coin) }
 

@@ -89,7 +89,10 @@ pub fn choose_change(fair: Fair, deal: Deal, edit kept: Coins) -> Coins {
 
   // The menu goes by what was kept when the change fell due, whatever is typed at its prompt.
   spec ways = menu_of(deal, old kept).changes
-  claim before view.change_menu(_, shown) { shown.offer == deal.offer and shown.changes == ways }
+  claim before view.change_menu(_, shown, marked) {
+    shown.offer == deal.offer and shown.changes == ways and marked == old kept
+  }
+
   claim if succeeds {
     view.change_menu.calls.size == if ways.size == 1 { 0 } else { 1 }
   }
@@ -101,7 +104,7 @@ pub fn choose_change(fair: Fair, deal: Deal, edit kept: Coins) -> Coins {
   // If the change could either hand over the cursed coin or not, they're offered both.
   claim if is_curse_optional(deal.changes) {
     view.change_menu called
-      and every view.change_menu(_, shown) returned _ { is_curse_optional(shown.changes) }
+      and every view.change_menu(_, shown, _) returned _ { is_curse_optional(shown.changes) }
   }
 
   // A hint picks among the ways that are shown.
@@ -118,7 +121,7 @@ pub fn choose_change(fair: Fair, deal: Deal, edit kept: Coins) -> Coins {
 
   menu = menu_of(deal, kept)
   if menu.changes is [only] { return only }
-  view.print(view.change_menu(fair, menu))
+  view.print(view.change_menu(fair, menu, kept))
   loop {
     match ask(fair, edit kept, "Which change? (a number from 1 to {menu.changes.size})") {
       :pick(number) if 1 <= number <= menu.changes.size => return menu.changes[number - 1]

@@ -215,15 +215,18 @@ pub fn refusal(ledger: Ledger, tender: Tender, reason: Refusal) -> Text {
   }
 }
 
-// Lists the ways in which the player can make change, and what each would leave them.
-pub fn change_menu(fair: Fair, deal: Deal) -> List<Text> {
+// Lists the ways in which the player can make change, what each would leave them, and any kept
+// coins that it would take.
+pub fn change_menu(fair: Fair, deal: Deal, kept: Coins) -> List<Text> {
   require not fair.is_dusk()
 
   Offer { aim, payment } = deal.offer
   var rows = List<List<Text>>()
   for index, change in deal.changes {
     left = fair.ledger.purse(deal.offer.seller()).minus(change).plus(payment)
-    rows.push(["  {index + 1})", "give {purse(change)}", "leaving you {purse(left)}"])
+    var row: List<Text> = ["  {index + 1})", "give {purse(change)}", "leaving you {purse(left)}"]
+    if change.overlaps(kept) { row.push("gives up kept {purse(change.matching(kept))}") }
+    rows.push(row)
   }
 
   owed = deal.changes[0].value()
