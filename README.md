@@ -34,8 +34,8 @@ Fair 1 opens like this. The brackets in the record mark where the coin would go 
 Type `buy mask 7 11` to pay 18 for the mask, which strips Wren of her 2, 3 and 5. Or type
 `swap wren 7` to change your 7 for her 2 and 5. `ways` lists every purchase and swap that would work,
 and `ways figs` or `ways wren` just some of them. A line that may move the cursed coin ends with the
-home that it would then have. `hint` suggests a move, and there are also `pass`, `look`, `record`,
-`help` and `quit`.
+home that it would then have. `hint` says what a sharp trader would do, which is a good guess, and not
+always the best move. There are also `pass`, `look`, `record`, `help` and `quit`.
 
 Small coins are what let you pay exactly, so you can say which to hang on to, as in `keep 2 3`. When
 you owe change, for a sale or a swap, the ways that hand over the cursed coin are one group, and the
