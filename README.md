@@ -85,7 +85,7 @@ printing what happens, and stringing the turns and nights into a fair are only t
   number, and that's the change you give, even if you type `keep` first. A hint picks among the ways
   on the menu.
 - A `keep` is never taken for a move or a choice of change, so typing it uses no turn and moves no
-  coin.
+  coin. Keeping can still cost you points later, since the best way in a group may be left off.
 - The sale or swap that a computer trader makes is the one that it chose, with the other trader's
   choice of change. It never chooses a trade or change that the rules forbid.
 - No computer trader makes a plain purchase from a rival who isn't poor, when a poor rival has a plain

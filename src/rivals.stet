@@ -54,7 +54,7 @@ pub fn choose_deal(fair: Fair, skill: Skill) -> Deal? {
   require not fair.is_dusk()
   claim if result is some(deal) { fair.is_deal(deal) and not shuts_out_poor(fair, deal.offer) }
 
-  // That's all that overrules their judgement, and they then make one of the purchases that did.
+  // Their first choice stands, unless it has to give way to a purchase from a poor rival.
   claim match best_trade(fair, skill.foresight) {
     none => result is none
     some(first) => result is some(deal)
@@ -65,7 +65,7 @@ pub fn choose_deal(fair: Fair, skill: Skill) -> Deal? {
       }
   }
 
-  // It's the one of them that they expect the most of.
+  // Of the purchases that it gives way to, they make the one that they expect the most of.
   claim if result is some(deal) and best_trade(fair, skill.foresight) is some(first) {
     every other in fair.deals() {
       if must_give_way(fair, first.offer, other.offer) {
