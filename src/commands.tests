@@ -1,7 +1,8 @@
+import ./helpers { buy_offer, swap_offer }
 import ./view
 
 test "case, spaces, the coins' order and the star don't matter" {
-  expected = Command.offer(Offer { aim: :buy(:figs), payment: Coins.of([:two, :two, :cursed]) })
+  expected = Command.offer(buy_offer(:figs, [:two, :two, :cursed]))
   expect parse(each("buy figs 2 2 13", "  BUY  Figs\t13* 2 2 ")) == expected
 }
 
@@ -11,7 +12,7 @@ test "any payment can be typed as it's shown" (ware: Ware, first: Coin, rest: Li
 }
 
 test "a swap names a rival in any case, and its coins as a purchase does" {
-  expected = Command.offer(Offer { aim: :swap(:wren), payment: Coins.of([:two, :cursed]) })
+  expected = Command.offer(swap_offer(:wren, [:two, :cursed]))
   expect parse(each("swap wren 2 13", "SWAP Wren 13* 2")) == expected
 }
 

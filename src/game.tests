@@ -1,13 +1,11 @@
 // These tests play one turn from a position that's set up by hand, on a simulated machine.
 import server/scenarios { run_command }
 import ./coins { Coin, Coins }
-import ./ledger { Ledger }
-import ./market { Market }
+import ./helpers { fair_with, pass_until }
 
 // It's Pip's turn, and the only ware left is Mab's figs, which he can't pay for.
-fn with_figs_left(mabs: [Coin]) -> Fair {
-  purses = [Coins.of([:seven]), Coins.of(mabs), Coins.of([:eleven, :eleven]), Coins.of([:three])]
-  Fair.new(Ledger.new(purses, :wren), Market.of([(:figs, 6)]))
+fn with_figs_left(mabs: List<Coin>) -> Fair {
+  fair_with([[:seven], mabs, [:eleven, :eleven], [:three]], :wren, [(:figs, 6)])
 }
 
 // Returns what one turn prints, given what the player types.
@@ -48,11 +46,7 @@ test "a player who can neither buy nor swap isn't asked" with scenarios {
 test "a hint may name a swap, which can be typed as it is" with scenarios {
   // Pip has the last turn of day 2, so Mab can't swap the coins straight back.
   var fair = with_figs_left([:two, :five])
-  while fair.day < 2 or fair.buyer() != :pip {
-    fair.pass()
-    if fair.is_dusk() { _ = fair.spend_night() }
-  }
-
+  pass_until(edit fair, 2, :pip)
   expect turn(fair, "hint\nswap mab 7\n") == [
     prompt,
     "Hint: swap mab 7",
@@ -63,10 +57,8 @@ test "a hint may name a swap, which can be typed as it is" with scenarios {
 }
 
 // It's Mab's turn, and she needs Pip's coins to pay for Osric's kettle tomorrow.
-fn with_mab_to_swap(mabs: [Coin], price: Size) -> Fair {
-  pips = Coins.of([:two, :five, :seven, :seven])
-  ledger = Ledger.new([pips, Coins.of(mabs), Coins.empty(), Coins.empty()], :osric)
-  var fair = Fair.new(ledger, Market.of([(:kettle, price)]))
+fn with_mab_to_swap(mabs: List<Coin>, price: Size) -> Fair {
+  var fair = fair_with([[:two, :five, :seven, :seven], mabs, [], []], :osric, [(:kettle, price)])
   fair.pass()
   fair
 }

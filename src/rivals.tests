@@ -1,30 +1,10 @@
 import random
 import ./coins { Coin }
-import ./ledger { Ledger }
+import ./helpers { SmallPurse, buy_offer, fair_with, generated_fair, pass_until, swap_offer }
 import ./market { Market, Ware }
 import ./setup
 
-// It's Pip's turn on the first day. The purses are Pip's, Mab's, Osric's and Wren's.
-fn fair_with(purses: [List<Coin>; 4], cursed: Trader, lots: [(Ware, Size)]) -> Fair {
-  held = [Coins.of(purses[0]), Coins.of(purses[1]), Coins.of(purses[2]), Coins.of(purses[3])]
-  Fair.new(Ledger.new(held, cursed), Market.of(lots))
-}
-
-fn Fair.wait_for(edit self, day: Int, buyer: Trader) {
-  while @is_dusk() or @day < day or @buyer() != buyer {
-    if @is_dusk() { _ = @spend_night() } else { @pass() }
-  }
-}
-
 fn choose_offer(fair: Fair, skill: Skill) -> Offer? { choose_deal(fair, skill)?.offer }
-
-fn offer(ware: Ware, payment: [Coin]) -> Offer {
-  Offer { aim: :buy(ware), payment: Coins.of(payment) }
-}
-
-fn swap_offer(rival: Trader, payment: [Coin]) -> Offer {
-  Offer { aim: :swap(rival), payment: Coins.of(payment) }
-}
 
 fn holder_beside_figs() -> Fair {
   fair_with([[:two, :five, :eleven], [:two], [], []], :pip, [(:figs, 11)])
@@ -32,20 +12,20 @@ fn holder_beside_figs() -> Fair {
 
 test "a holder overpays to be rid of the coin" (skill: Skill) {
   var fair = holder_beside_figs()
-  fair.wait_for(2, :pip)  // Mab has had her turn.
+  pass_until(edit fair, 2, :pip)  // Mab has had her turn.
   expect choose_offer(fair, skill)?.payment.has_curse() == true
 }
 
 test "only a sharp holder sees that the coin would be swapped straight back" {
   // Mab plays next, and would hand it over for Pip's 2 and 11.
-  expect choose_offer(holder_beside_figs(), :easy) == offer(:figs, [:cursed])
-  expect choose_offer(holder_beside_figs(), :sharp) == offer(:figs, [:eleven])
+  expect choose_offer(holder_beside_figs(), :easy) == buy_offer(:figs, [:cursed])
+  expect choose_offer(holder_beside_figs(), :sharp) == buy_offer(:figs, [:eleven])
 }
 
 test "a seller slips the coin into the change" (skill: Skill) {
   fair = fair_with([[:eleven, :seven], [:two, :eleven], [], []], :mab, [(:figs, 5)])
 
-  deal = fair.deals().first_where(each => each.offer == offer(:figs, [:seven, :eleven]))
+  deal = fair.deals().first_where(each => each.offer == buy_offer(:figs, [:seven, :eleven]))
     else panic("Mab can change that")
 
   expect deal.changes.size == 2
@@ -59,21 +39,21 @@ test "a trader with nothing to buy passes" (skill: Skill) {
 test "a trader finds the one payment that works, though it takes eight coins" (skill: Skill) {
   twos = List.filled(8, Coin.two)
   fair = fair_with([twos, [:eleven], [], []], :wren, [(:honey, 5)])
-  expect choose_offer(fair, skill) == offer(:honey, twos)
+  expect choose_offer(fair, skill) == buy_offer(:honey, twos)
 }
 
 test "a trader takes the better ware at the same price" (skill: Skill) {
   var fair = fair_with([[:five], [], [], []], :wren, [(:eggs, 5), (:honey, 5)])
-  fair.wait_for(2, :pip)
-  expect choose_offer(fair, skill) == offer(:honey, [:five])
+  pass_until(edit fair, 2, :pip)
+  expect choose_offer(fair, skill) == buy_offer(:honey, [:five])
 }
 
 test "all else being equal, a trader shops with someone who's hard up" (skill: Skill) {
   lots: List<(Ware, Size)> = [(:figs, 5), (:ink, 5)]
   poor_mab = fair_with([[:five], [], [:eleven, :eleven], []], :wren, lots)
   poor_osric = fair_with([[:five], [:eleven, :eleven], [], []], :wren, lots)
-  expect choose_offer(poor_mab, skill) == offer(:figs, [:five])
-  expect choose_offer(poor_osric, skill) == offer(:ink, [:five])
+  expect choose_offer(poor_mab, skill) == buy_offer(:figs, [:five])
+  expect choose_offer(poor_osric, skill) == buy_offer(:ink, [:five])
 }
 
 // Mab is poor. Pip's 11 would get one coin back from her, and three from Osric, which he'd prefer.
@@ -82,48 +62,50 @@ fn beside_poor_mab(lots: [(Ware, Size)]) -> Fair {
 }
 
 test "a trader buys from a poor rival, though it would get better change elsewhere" (skill: Skill) {
-  expect choose_offer(beside_poor_mab([(:eggs, 4), (:nails, 4)]), skill) == offer(:eggs, [:eleven])
+  expect choose_offer(beside_poor_mab([(:eggs, 4), (:nails, 4)]), skill)
+    == buy_offer(:eggs, [:eleven])
 }
 
 test "a poor rival's ware may be passed over if it scores less or costs more" {
-  expect choose_offer(beside_poor_mab([(:eggs, 4), (:ink, 4)]), :easy) == offer(:ink, [:eleven])
-  expect choose_offer(beside_poor_mab([(:eggs, 9), (:nails, 4)]), :easy) == offer(:nails, [:eleven])
+  expect choose_offer(beside_poor_mab([(:eggs, 4), (:ink, 4)]), :easy) == buy_offer(:ink, [:eleven])
+  expect choose_offer(beside_poor_mab([(:eggs, 9), (:nails, 4)]), :easy)
+    == buy_offer(:nails, [:eleven])
 }
 
 test "on the last day, a rival is only poor until they've had their turn" (skill: Skill) {
   lots: List<(Ware, Size)> = [(:candles, 7), (:figs, 7), (:ink, 7)]
   var fair = fair_with([[:five, :seven], [:two, :seven], [:five, :seven], []], :wren, lots)
-  fair.wait_for(last_day, :pip)  // Mab and Osric are still to play, in that order.
-  expect choose_offer(fair, skill) == offer(:figs, [:seven])
-  fair.wait_for(last_day, :osric)
-  expect choose_offer(fair, skill) == offer(:candles, [:seven])
+  pass_until(edit fair, last_day, :pip)  // Mab and Osric are still to play, in that order.
+  expect choose_offer(fair, skill) == buy_offer(:figs, [:seven])
+  pass_until(edit fair, last_day, :osric)
+  expect choose_offer(fair, skill) == buy_offer(:candles, [:seven])
 }
 
 test "on the last turn, a trader takes the better ware, however poor a rival is" (skill: Skill) {
   lots: List<(Ware, Size)> = [(:figs, 8), (:lantern, 8)]
   var fair = fair_with([[:eleven, :eleven], [], [:three, :five], []], :wren, lots)
-  fair.wait_for(last_day, :osric)
-  expect choose_offer(fair, skill) == offer(:lantern, [:three, :five])
+  pass_until(edit fair, last_day, :osric)
+  expect choose_offer(fair, skill) == buy_offer(:lantern, [:three, :five])
 }
 
 test "a trader drags the coin out, so that it comes home to someone else" (skill: Skill) {
   var fair = fair_with([[], [:five, :eleven], [], []], :mab, [(:nails, 13), (:ribbon, 13)])
-  fair.wait_for(2, :mab)
-  fair.trade(offer(:nails, [:cursed]), Coins.empty())
-  fair.trade(offer(:ribbon, [:cursed]), Coins.empty())
+  pass_until(edit fair, 2, :mab)
+  fair.trade(buy_offer(:nails, [:cursed]), Coins.empty())
+  fair.trade(buy_offer(:ribbon, [:cursed]), Coins.empty())
   fair.restock(Market.of([(:dice, 3), (:ink, 5)]))
-  fair.wait_for(3, :mab)
+  pass_until(edit fair, 3, :mab)
   expect fair.ledger.home() == :mab
 
   // Wren's only coin is the cursed one, so it has to be the change.
-  expect choose_offer(fair, skill) == offer(:dice, [:five, :eleven])
+  expect choose_offer(fair, skill) == buy_offer(:dice, [:five, :eleven])
 }
 
 test "a sharp trader strips the purse that could have changed the coin" {
   // Mab has the coin and plays next. Her only way to spend it is to get 2 + 3 + 5 from Osric.
   lots: List<(Ware, Size)> = [(:nails, 3), (:ink, 7)]
   var fair = fair_with([[:three, :eleven], [], [:two, :three, :five], []], :mab, lots)
-  trap = offer(:ink, [:three, :eleven])
+  trap = buy_offer(:ink, [:three, :eleven])
   expect choose_offer(fair, :sharp) == trap and choose_offer(fair, :easy) != trap
   fair.trade(trap, Coins.of([:two, :five]))
   expect fair.deals().is_empty()
@@ -131,7 +113,7 @@ test "a sharp trader strips the purse that could have changed the coin" {
 
 test "a sharp trader swaps for the coin that tomorrow's purchase needs" {
   var fair = fair_with([[:five, :five], [:three, :seven], [], []], :wren, [(:kettle, 7)])
-  fair.wait_for(2, :pip)  // His next turn comes before Mab's.
+  pass_until(edit fair, 2, :pip)  // His next turn comes before Mab's.
   expect choose_offer(fair, :sharp) == swap_offer(:mab, [:five, :five])
 }
 
@@ -153,12 +135,12 @@ test "the fair's last move swaps the coin to someone that it will come home to" 
   var fair = fair_with([[:seven], [], [:two, :eleven], [:seven]], :mab, [])
   coin = [Coin.cursed]
   change = Coins.of([:two, :eleven])
-  fair.wait_for(10, :mab)
+  pass_until(edit fair, 10, :mab)
   fair.trade(swap_offer(:osric, coin), change)
   fair.trade(swap_offer(:mab, coin), change)
-  fair.wait_for(11, :mab)
+  pass_until(edit fair, 11, :mab)
   fair.trade(swap_offer(:osric, coin), change)
-  fair.wait_for(last_day, :osric)
+  pass_until(edit fair, last_day, :osric)
   expect fair.ledger.record == [:mab, :osric, :mab, :osric]
   expect fair.ledger.purse(:osric) == Coins.of(coin) and fair.ledger.purse(:mab) == change
 
@@ -168,16 +150,10 @@ test "the fair's last move swaps the coin to someone that it will come home to" 
   expect ended.score(:mab) == fair.score(:mab) - 7 and ended.score(:osric) == fair.score(:osric)
 }
 
-type Purse = List<Coin> where it.size <= 4
-
-fn ordinary(coins: [Coin]) -> List<Coin> { coins.filter(coin => coin != :cursed) }
-
 // Makes the last day's first three trades at random, so that the coin may have a record.
-fn before_last_turn(held: [Purse; 4], cursed: Trader, edit rng: random.Rng) -> Fair {
-  purses = [ordinary(held[0]), ordinary(held[1]), ordinary(held[2]), ordinary(held[3])]
-  var fair = fair_with(purses, cursed, [])
-  fair.restock(Market.deliver(edit rng))
-  fair.wait_for(last_day, :wren)
+fn before_last_turn(held: [SmallPurse; 4], cursed: Trader, edit rng: random.Rng) -> Fair {
+  var fair = generated_fair([held[0], held[1], held[2], held[3]], cursed, edit rng)
+  pass_until(edit fair, last_day, :wren)
   while fair.buyer() != :osric {
     deals = fair.deals()
     if rng.choice(deals) is some(deal) {
@@ -210,7 +186,7 @@ fn Fair.is_better_for(self, trader: Trader, other: Fair) -> Bool {
 }
 
 test "on the last turn, neither buyer nor seller misses a plainly better ending" (
-  held: [Purse; 4],
+  held: [SmallPurse; 4],
   cursed: Trader,
   seed: u32,
   skill: Skill,

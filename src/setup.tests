@@ -1,18 +1,11 @@
-import ./coins { Coin }
-import ./fair { Offer }
+import ./helpers { opening, pass_until_dusk, swap_offer }
 
 test "the purses differ, and are worth the same but for the curse" (seed: u32) {
-  var rng = random.new(seed)
-  ledger = open_fair(edit rng).ledger
+  ledger = opening(seed).ledger
   expect Set.of(Trader.all.map(trader => ledger.purse(trader))).size == 4
   for trader in Trader.all {
     expect ledger.purse(trader).value() == if trader == ledger.holder() { 34 } else { 21 }
   }
-}
-
-fn opening(seed: Int) -> Fair {
-  var rng = random.new(seed)
-  open_fair(edit rng)
 }
 
 fn many_openings() -> List<Fair> { List.filled_by(400, seed => opening(seed)) }
@@ -45,7 +38,7 @@ test "the stalls are filled on days 4, 7 and 10" {
   var fair = open_fair(edit rng), deliveries = List<Int>()
   while not fair.is_over {
     fair.restock(Market.of([]))
-    while not fair.is_dusk() { fair.pass() }
+    pass_until_dusk(edit fair)
     _ = next_morning(edit fair, edit rng)
     if fair.market != Market.of([]) { deliveries.push(fair.day) }
   }
@@ -53,13 +46,9 @@ test "the stalls are filled on days 4, 7 and 10" {
   expect deliveries == [4, 7, 10]
 }
 
-fn Fair.swap(edit self, rival: Trader, payment: [Coin], change: [Coin]) {
-  @trade(Offer { aim: :swap(rival), payment: Coins.of(payment) }, Coins.of(change))
-}
-
 test "in fair 1, a swap moves its coins and nothing else" {
   var fair = opening(1)
-  fair.swap(:wren, [:seven], [:two, :five])
+  fair.trade(swap_offer(:wren, [:seven]), Coins.of([:two, :five]))
   expect fair.ledger.purse(:pip) == Coins.of([:two, :three, :five, :eleven])
   expect fair.ledger.purse(:wren) == Coins.of([:three, :seven, :eleven])
   expect Trader.all.all(trader => fair.score(trader) == 0) and fair.buyer() == :mab
@@ -68,8 +57,8 @@ test "in fair 1, a swap moves its coins and nothing else" {
 
 test "in fairs 2 and 6, a swap that moves the cursed coin is recorded" {
   var dragged = opening(2), forced = opening(6)
-  dragged.swap(:osric, [:five, :eleven], [:three, :cursed])
-  forced.swap(:osric, [:cursed], [:two, :eleven])
+  dragged.trade(swap_offer(:osric, [:five, :eleven]), Coins.of([:three, :cursed]))
+  forced.trade(swap_offer(:osric, [:cursed]), Coins.of([:two, :eleven]))
   expect dragged.ledger.record == [:osric, :pip] and dragged.ledger.home() == :osric
   expect forced.ledger.record == [:pip, :osric] and forced.ledger.home() == :pip
 }

@@ -1,0 +1,58 @@
+// Helpers for tests that set up a fair by hand.
+import arrays
+import random
+import ./coins { Coin, Coins }
+import ./fair { Fair, Night, Offer }
+import ./ledger { Ledger }
+import ./market { Market, Ware }
+import ./setup
+import ./traders { Trader }
+
+// Returns a fair at Pip's turn on the first day. The purses are Pip's, Mab's, Osric's and Wren's,
+// and `cursed` has the cursed coin as well.
+pub fn fair_with(purses: [List<Coin>; 4], cursed: Trader, lots: [(Ware, Size)]) -> Fair {
+  Fair.new(Ledger.new(arrays.map(purses, purse => Coins.of(purse)), cursed), Market.of(lots))
+}
+
+// Returns the fair with this number, as it opens.
+pub fn opening(seed: Int) -> Fair {
+  var rng = random.new(seed)
+  setup.open_fair(edit rng)
+}
+
+// Purses for a test to generate. Small ones suit a test that plays out every possible trade.
+pub type LargePurse = List<Coin> where it.size <= 10
+pub type SmallPurse = List<Coin> where it.size <= 4
+
+// Returns a fair with full stalls and generated purses, from which any cursed coins are left out.
+pub fn generated_fair(purses: [LargePurse; 4], cursed: Trader, edit rng: random.Rng) -> Fair {
+  ordinary = arrays.map(purses, purse => purse.filter(coin => coin != :cursed))
+  var fair = fair_with(ordinary, cursed, [])
+  fair.restock(Market.deliver(edit rng))
+  fair
+}
+
+// Everyone who hasn't had today's turn passes.
+pub fn pass_until_dusk(edit fair: Fair) {
+  while not fair.is_dusk() { fair.pass() }
+}
+
+pub fn pass_until_morning(edit fair: Fair) -> Night {
+  pass_until_dusk(edit fair)
+  fair.spend_night()
+}
+
+// Everyone passes, and the nights go by, until it's the buyer's turn on that day or a later one.
+pub fn pass_until(edit fair: Fair, day: Int, buyer: Trader) {
+  while fair.is_dusk() or fair.day < day or fair.buyer() != buyer {
+    if fair.is_dusk() { _ = fair.spend_night() } else { fair.pass() }
+  }
+}
+
+pub fn buy_offer(ware: Ware, payment: [Coin]) -> Offer {
+  Offer { aim: :buy(ware), payment: Coins.of(payment) }
+}
+
+pub fn swap_offer(rival: Trader, payment: [Coin]) -> Offer {
+  Offer { aim: :swap(rival), payment: Coins.of(payment) }
+}
