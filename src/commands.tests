@@ -24,17 +24,6 @@ test "swapping without coins asks for the ways to swap" {
   expect parse(each("swap wren", "ways Wren")) == :ways(Aim.swap(:wren))
 }
 
-test "a list to keep has each value once, in whatever order it was typed" {
-  expect parse(each("keep 2 3", "KEEP 3 2 3")) == :keep(Coins.of([:two, :three]))
-  expect parse("keep None") == :keep(Coins.empty())
-  expect parse("keep") == :keep(none)
-}
-
-test "the cursed coin can't be kept, but a word that's no coin is named first" {
-  expect parse("keep {each("13", "5 13*", "13 13")}") fails :keeps_curse
-  expect parse("keep {each("4", "13 figs", "figs 13", "none 2", "2 none")}") fails :unknown_coin
-}
-
 test "each mistake is named" {
   expect parse(each("dance", "pass now", "99999999999999999999")) fails :unknown_command
   expect parse("buy goat 5") fails :unknown_ware

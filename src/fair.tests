@@ -28,13 +28,6 @@ test "a purchase and a night leave the other wares as they were" {
   expect fair.market == left
 }
 
-test "a swap ends the turn, and changes no score or stall, though the rival has no wares" {
-  var fair = fair_with([[:seven], [:two, :five], [], []], :wren, [(:ink, 7)])
-  fair.trade(swap_offer(:mab, [:seven]), Coins.of([:two, :five]))
-  expect fair.scores() == [0, 0, 0, 0] and fair.buyer() == :mab
-  expect fair.market == Market.of([(:ink, 7)])
-}
-
 test "a refusal doesn't use up the turn" {
   var fair = with_like_purses()
   expect fair.trade(buy_offer(:figs, [:cursed]), Coins.empty()) fails ledger.Refusal.wrong_change

@@ -9,7 +9,7 @@ fn with_figs_left(mabs: List<Coin>) -> Fair {
 }
 
 // Returns what one turn prints, given what the player types.
-fn turn(fair: Fair, input: Str, kept: List<Coin> = []) -> List<Text> {
+pub fn turn(fair: Fair, input: Str, kept: List<Coin> = []) -> List<Text> {
   var lines = List<Text>()
   scenarios.run(() => play_one_turn(fair, Coins.of(kept)), autostart: false, () => {
     run = run_command("", input: input)
@@ -54,36 +54,4 @@ test "a hint may name a swap, which can be typed as it is" with scenarios {
     "Pip swaps with Mab: pays 7 and gets 2 5 back.",
     "  * That takes every coin that Mab had.",
   ]
-}
-
-// It's Mab's turn, and she needs Pip's coins to pay for Osric's kettle tomorrow.
-fn with_mab_to_swap(mabs: List<Coin>, price: Size) -> Fair {
-  var fair = fair_with([[:two, :five, :seven, :seven], mabs, [], []], :osric, [(:kettle, price)])
-  fair.pass()
-  fair
-}
-
-test "the player chooses what to give back in a swap" with scenarios {
-  question = "Which change? (a number from 1 to 2)"
-  expect turn(with_mab_to_swap([:three, :eleven], 7), "swap mab 7\nhint\n1\n") == [
-    "Mab hands you 3 11, and you owe 14 in other coins:",
-    "  1)  give 2 5 7  leaving you 3 7 11",
-    "  2)  give 7 7    leaving you 2 3 5 11",
-    question,
-    "A seller must make change when they can.",
-    question,
-    "Hint: give 2 5 7",  // If he kept the 2, Osric would swap the cursed coin for it and the 11.
-    question,
-    "Mab swaps with Pip: pays 3 11 and gets 2 5 7 back.",
-  ]
-}
-
-test "the player isn't asked if there's one way to give it back" with scenarios {
-  expect turn(with_mab_to_swap([:seven], 5), "")
-    == ["Mab swaps with Pip: pays 7 and gets 2 5 back."]
-}
-
-test "the only way to give it back is taken, even if it hands over a kept coin" with scenarios {
-  expect turn(with_mab_to_swap([:seven], 5), "", kept: [:two])
-    == ["Mab swaps with Pip: pays 7 and gets 2 5 back."]
 }

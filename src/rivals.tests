@@ -4,7 +4,7 @@ import ./helpers { SmallPurse, buy_offer, fair_with, generated_fair, pass_until,
 import ./market { Market, Ware }
 import ./setup
 
-fn choose_offer(fair: Fair, skill: Skill) -> Offer? { choose_deal(fair, skill)?.offer }
+pub fn choose_offer(fair: Fair, skill: Skill) -> Offer? { choose_deal(fair, skill)?.offer }
 
 fn holder_beside_figs() -> Fair {
   fair_with([[:two, :five, :eleven], [:two], [], []], :pip, [(:figs, 11)])
@@ -46,46 +46,6 @@ test "a trader takes the better ware at the same price" (skill: Skill) {
   var fair = fair_with([[:five], [], [], []], :wren, [(:eggs, 5), (:honey, 5)])
   pass_until(edit fair, 2, :pip)
   expect choose_offer(fair, skill) == buy_offer(:honey, [:five])
-}
-
-test "all else being equal, a trader shops with someone who's hard up" (skill: Skill) {
-  lots: List<(Ware, Size)> = [(:figs, 5), (:ink, 5)]
-  poor_mab = fair_with([[:five], [], [:eleven, :eleven], []], :wren, lots)
-  poor_osric = fair_with([[:five], [:eleven, :eleven], [], []], :wren, lots)
-  expect choose_offer(poor_mab, skill) == buy_offer(:figs, [:five])
-  expect choose_offer(poor_osric, skill) == buy_offer(:ink, [:five])
-}
-
-// Mab is poor. Pip's 11 would get one coin back from her, and three from Osric, which he'd prefer.
-fn beside_poor_mab(lots: [(Ware, Size)]) -> Fair {
-  fair_with([[:eleven], [:two, :seven], [:two, :two, :three, :eleven], []], :wren, lots)
-}
-
-test "a trader buys from a poor rival, though it would get better change elsewhere" (skill: Skill) {
-  expect choose_offer(beside_poor_mab([(:eggs, 4), (:nails, 4)]), skill)
-    == buy_offer(:eggs, [:eleven])
-}
-
-test "a poor rival's ware may be passed over if it scores less or costs more" {
-  expect choose_offer(beside_poor_mab([(:eggs, 4), (:ink, 4)]), :easy) == buy_offer(:ink, [:eleven])
-  expect choose_offer(beside_poor_mab([(:eggs, 9), (:nails, 4)]), :easy)
-    == buy_offer(:nails, [:eleven])
-}
-
-test "on the last day, a rival is only poor until they've had their turn" (skill: Skill) {
-  lots: List<(Ware, Size)> = [(:candles, 7), (:figs, 7), (:ink, 7)]
-  var fair = fair_with([[:five, :seven], [:two, :seven], [:five, :seven], []], :wren, lots)
-  pass_until(edit fair, last_day, :pip)  // Mab and Osric are still to play, in that order.
-  expect choose_offer(fair, skill) == buy_offer(:figs, [:seven])
-  pass_until(edit fair, last_day, :osric)
-  expect choose_offer(fair, skill) == buy_offer(:candles, [:seven])
-}
-
-test "on the last turn, a trader takes the better ware, however poor a rival is" (skill: Skill) {
-  lots: List<(Ware, Size)> = [(:figs, 8), (:lantern, 8)]
-  var fair = fair_with([[:eleven, :eleven], [], [:three, :five], []], :wren, lots)
-  pass_until(edit fair, last_day, :osric)
-  expect choose_offer(fair, skill) == buy_offer(:lantern, [:three, :five])
 }
 
 test "a trader drags the coin out, so that it comes home to someone else" (skill: Skill) {

@@ -45,20 +45,3 @@ test "the stalls are filled on days 4, 7 and 10" {
 
   expect deliveries == [4, 7, 10]
 }
-
-test "in fair 1, a swap moves its coins and nothing else" {
-  var fair = opening(1)
-  fair.trade(swap_offer(:wren, [:seven]), Coins.of([:two, :five]))
-  expect fair.ledger.purse(:pip) == Coins.of([:two, :three, :five, :eleven])
-  expect fair.ledger.purse(:wren) == Coins.of([:three, :seven, :eleven])
-  expect Trader.all.all(trader => fair.score(trader) == 0) and fair.buyer() == :mab
-  expect fair.market == opening(1).market
-}
-
-test "in fairs 2 and 6, a swap that moves the cursed coin is recorded" {
-  var dragged = opening(2), forced = opening(6)
-  dragged.trade(swap_offer(:osric, [:five, :eleven]), Coins.of([:three, :cursed]))
-  forced.trade(swap_offer(:osric, [:cursed]), Coins.of([:two, :eleven]))
-  expect dragged.ledger.record == [:osric, :pip] and dragged.ledger.home() == :osric
-  expect forced.ledger.record == [:pip, :osric] and forced.ledger.home() == :pip
-}
