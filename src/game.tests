@@ -2,6 +2,7 @@
 import server/scenarios { run_command }
 import ./coins { Coin, Coins }
 import ./helpers { fair_with, pass_until }
+import ./transcript { move_prompt }
 
 // It's Pip's turn, and the only ware left is Mab's figs, which he can't pay for.
 fn with_figs_left(mabs: List<Coin>) -> Fair {
@@ -26,15 +27,13 @@ fn play_one_turn(fair: Fair, kept: Coins) -> u8 {
   0
 }
 
-const prompt = "Your move? (buy WARE COINS, swap NAME COINS, ways, hint, pass, help)"
-
 test "a player who can only swap is asked for a move" with scenarios {
   expect turn(with_figs_left([:two, :five]), "ways\nways wren\npass\n") == [
-    prompt,
+    move_prompt,
     "  swap mab 7  +0  get 2 5",
-    prompt,
+    move_prompt,
     "You have no way to swap with Wren.",
-    prompt,
+    move_prompt,
     "Pip passes.",
   ]
 }
@@ -48,9 +47,9 @@ test "a hint may name a swap, which can be typed as it is" with scenarios {
   var fair = with_figs_left([:two, :five])
   pass_until(edit fair, 2, :pip)
   expect turn(fair, "hint\nswap mab 7\n") == [
-    prompt,
+    move_prompt,
     "Hint: swap mab 7",
-    prompt,
+    move_prompt,
     "Pip swaps with Mab: pays 7 and gets 2 5 back.",
     "  * That takes every coin that Mab had.",
   ]

@@ -28,6 +28,30 @@ test "a bad option is refused" with scenarios {
   with_game(() => { expect run_command("--seed many").exit_code == 2 })
 }
 
+test "the largest seed plays a whole fair" with scenarios {
+  with_game(() => {
+    run = run_command("--seed 4294967295 --watch")
+    expect run.stdout.lines()[0] == "THE COIN THAT COMES BACK (fair 4294967295)"
+    expect run.exit_code == 0 and run.stdout.contains("=== The fair is over. ===")
+  })
+}
+
+test "a seed that's out of range is refused" with scenarios {
+  with_game(() => {
+    run = run_command("--seed {each("4294967296", "-1")}")
+    expect run.exit_code == 2 and run.stdout == ""
+    expect run.stderr.contains("--seed must be from 0 to 4294967295")
+  })
+}
+
+test "a watched fair calls nobody you, and its win may be shared" with scenarios {
+  with_game(() => {
+    printed = run_command("--seed 124 --watch").stdout
+    expect printed.lines().last() == "Pip and Osric and Wren share the win!"
+    expect not printed.contains("(you)")
+  })
+}
+
 test "the traders are sharp unless --easy is given, and a hint always is" with scenarios {
   with_game(() => {
     // Pip opens fair 2, where looking ahead changes the first move.

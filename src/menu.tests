@@ -3,7 +3,7 @@ import server/scenarios { run_command }
 import ./game { turn }
 import ./main { with_game }
 import ./swaps { with_mab_to_swap }
-import ./transcript { following, replies }
+import ./transcript { farewell, following, replies }
 
 // On day 2 of fair 51, a Pip who passed on day 1 can give Wren 2 3 5 7, 5 5 7 or 3 7 7.
 const demand = "Wren pays 11 11 for your candles, and you owe 17 in change:"
@@ -35,8 +35,31 @@ test "the player must make change, and chooses how" with scenarios {
 test "a seller's hint names one of the ways, and leaves the choice open" with scenarios {
   with_game(() => {
     lines = replies("pass\nhint\n2\n", seed: 20)
-    expect lines.count(line => line is "Hint: give 2 3" | "Hint: give 5") == 1
+    expect lines.filter(line => line.starts_with("Hint:")) == ["Hint: give 2 3"]
     expect lines.has("Osric buys Pip's twine (+2) for 2: pays 7 and gets 5 back.")
+  })
+}
+
+test "at the menu, the player may look about or leave, but can't move" with scenarios {
+  with_game(() => {
+    question = "Which change? (a number from 1 to 2)"
+    lines = replies("pass\nways\nbuy figs 7\nrecord\nlook\nquit\n2\n", seed: 20)
+    expect following(question, lines) == [
+      "A seller must make change when they can.",
+      question,
+      "A seller must make change when they can.",
+      question,
+      "Record: [Pip]*   (home: Pip)",
+      question,
+      "             Score  Purse             Stall: price (+points)",
+      "  Pip (you)      0  2 3 3 5 7 11 13*  twine 2 (+2), candles 9 (+3)",
+      "  Mab            4  11                eggs 2 (+2), figs 7 (+3), honey 10 (+4)",
+      "> Osric          0  7 7 7             nails 5 (+2), ink 9 (+3), kettle 12 (+4)",
+      "  Wren           0  2 5 7 7           ribbon 5 (+2), dice 8 (+3), mask 11 (+4)",
+      "Record: [Pip]*   (home: Pip)",
+      question,
+      farewell,
+    ]
   })
 }
 

@@ -2,6 +2,9 @@
 // `with_game`, which is in main.tests because no other file can see `main`.
 import server/scenarios { run_command }
 
+pub const move_prompt = "Your move? (buy WARE COINS, swap NAME COINS, ways, hint, pass, help)"
+pub const farewell = "You slip away from the fair. The coin will wait."
+
 // Returns what a fair prints after its first prompt, without the prompts. At that point in fair 1:
 //
 //   > Pip (you)  0  3 7 11     twine 2 (+2), candles 5 (+3), lantern 9 (+4)
@@ -15,8 +18,6 @@ pub fn replies(input: Str, seed: Int = 1) -> List<Text> {
   first = lines.find_where(line => line.starts_with("Your move?")) else panic("no prompt")
   lines[first..].filter(line => not line.starts_with("Your move?")).map(line => "{line}")
 }
-
-pub const farewell = "You slip away from the fair. The coin will wait."
 
 // Returns the lines after the first that's `line`.
 pub fn following(line: Str, lines: [Text]) -> List<Text> {
