@@ -51,6 +51,9 @@ pub fn Offer.points(self) -> Int {
 // An offer that the seller can't refuse, with each way in which they could make change.
 pub data Deal { offer: Offer, changes: List<Coins> }
 
+// Returns what the buyer would be out of pocket, which is the same whichever change they get.
+pub fn Deal.price(self) -> Int { @offer.payment.value() - @changes[0].value() }
+
 pub type SoldOut { pub ware: Ware }
 
 // Who paid the toll, and who was bitten, if the coin returned.
@@ -86,6 +89,13 @@ pub fn Fair.buyer(self) -> Trader {
   claim result == @order()[@turns_taken]
 
   seat(@day, @turns_taken)
+}
+
+pub fn Fair.has_turn_today(self, trader: Trader) -> Bool { @order()[@turns_taken..].has(trader) }
+
+// Returns how many turns the trader has yet to take in the fair.
+pub fn Fair.turns_left(self, trader: Trader) -> Int {
+  last_day - @day + if @has_turn_today(trader) { 1 } else { 0 }
 }
 
 // Returns the number of the night on which the coin next returns. Night n follows day n.

@@ -3,6 +3,7 @@ import random { Rng }
 import ./coins { Coins }
 import ./fair { Fair }
 import ./player
+import ./poor
 import ./rivals { Skill }
 import ./setup
 import ./traders { Trader }
@@ -101,7 +102,7 @@ fn Game.play_turn(edit self) {
 
   // No computer trader passes over a poor rival's stall for one that's no better.
   claim before view.trade(fair, offer, _) {
-    fair.buyer() == old @human or not rivals.shuts_out_poor(fair, offer)
+    fair.buyer() == old @human or not poor.shuts_out_poor(fair, offer)
   }
 
   // Just one turn is taken, and a player who leaves has changed nothing.

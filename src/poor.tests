@@ -1,6 +1,6 @@
 // Tests of the rule that the computer traders favor a poor stall.
 import server/scenarios { run_command }
-import ./fair { Fair, last_day }
+import ./fair { last_day }
 import ./helpers { buy_offer, fair_with, pass_until }
 import ./main { with_game }
 import ./market { Ware }

@@ -1,51 +1,14 @@
 // How a computer trader chooses. It sees only what the player sees, and its choices go through the
 // same rules.
 import ./coins { Coins }
-import ./fair { Deal, Fair, Offer, bite, last_day, toll }
-import ./traders { Trader, trader_count }
+import ./fair { Deal, Fair, Offer }
+import ./poor { must_give_way, shuts_out_poor }
+import ./weighing { lead }
 
 // How many turns of the others a trader plays out in their head before they choose.
 pub table Skill | foresight: Size {
   easy          | 0
   sharp         | 4
-}
-
-// Prospects are in hundredths of a point.
-const point = 100
-
-// A purse that's worth less than this is hard up.
-const poverty_line = 10
-
-// Says whether making this offer would pass over a poor rival who has as good a one. This and the
-// next three are worded from the rules, and not from the code that chooses.
-pub spec fn shuts_out_poor(fair: Fair, offer: Offer) -> Bool {
-  any other: Offer, change: Coins {
-    fair.can_trade(other, change) and must_give_way(fair, offer, other)
-  }
-}
-
-spec fn must_give_way(fair: Fair, offer: Offer, other: Offer) -> Bool {
-  offer.aim is :buy(ware)
-    and other.aim is :buy(theirs)
-    and leaves_curse_alone(fair, offer)
-    and leaves_curse_alone(fair, other)
-    and not counts_as_poor(fair, ware.seller)
-    and counts_as_poor(fair, theirs.seller)
-    and theirs.points >= ware.points
-    and fair.market.price(ware) is some(price)
-    and fair.market.price(theirs) is some(their_price)
-    and their_price <= price
-}
-
-spec fn leaves_curse_alone(fair: Fair, offer: Offer) -> Bool {
-  not offer.payment.has_curse() and every change: Coins {
-    if fair.can_trade(offer, change) { not change.has_curse() }
-  }
-}
-
-spec fn counts_as_poor(fair: Fair, trader: Trader) -> Bool {
-  fair.ledger.purse(trader).value() < 10
-    and (fair.day < 12 or any turn in fair.turns_taken..4 { fair.order()[turn] == trader })
 }
 
 // Returns the buyer's best deal, or none if they do best to pass. If a poor rival has deals that
@@ -80,7 +43,7 @@ pub fn choose_deal(fair: Fair, skill: Skill) -> Deal? {
   best =
     deals.first_where(deal => deal.offer == trade.offer) else panic("a trade comes from a deal")
 
-  kinder = deals.filter(deal => is_kinder(fair, deal, best))
+  kinder = deals.filter(deal => poor.gives_way(fair, best, deal))
   prove every deal in kinder {
     fair.is_deal(deal) and must_give_way(fair, best.offer, deal.offer)
   }
@@ -88,34 +51,6 @@ pub fn choose_deal(fair: Fair, skill: Skill) -> Deal? {
   prove if kinder.size > 0 { fair.can_trade(kinder[0].offer, kinder[0].changes[0]) }
   prove kinder.is_empty() == not shuts_out_poor(fair, best.offer)
   kinder.max_by(deal => settle(fair, deal, skill.foresight).rank()) else best
-}
-
-// Says whether `deal` gets as many points from a poor rival as `other` does from one who isn't, for
-// no more, and both are plain.
-fn is_kinder(fair: Fair, deal: Deal, other: Deal) -> Bool {
-  claim if fair.is_deal(deal) and fair.is_deal(other) {
-    result == must_give_way(fair, other.offer, deal.offer)
-  }
-
-  price = plain_price(fair, deal) else return false
-  other_price = plain_price(fair, other) else return false
-  is_poor(fair, deal.offer.seller())
-    and not is_poor(fair, other.offer.seller())
-    and deal.offer.points() >= other.offer.points()
-    and price <= other_price
-}
-
-// Returns the deal's price if it's a plain purchase: one that can't move the cursed coin.
-fn plain_price(fair: Fair, deal: Deal) -> Size? {
-  :buy(ware) = deal.offer.aim else return none
-  if deal.offer.payment.has_curse() or deal.changes.any(way => way.has_curse()) { return none }
-  fair.market.price(ware)
-}
-
-fn is_poor(fair: Fair, trader: Trader) -> Bool {
-  claim result == counts_as_poor(fair, trader)
-
-  fair.ledger.purse(trader).value() < poverty_line and turns_left(fair, trader) > 0
 }
 
 // Returns the change that the seller does best to give.
@@ -187,62 +122,4 @@ fn play_on(take fair: Fair, turns: Size) -> Fair {
   }
 
   fair
-}
-
-// Returns how much a trader likes their position: mostly how far they're ahead of the others,
-// counting the strongest of them twice.
-fn lead(fair: Fair, trader: Trader) -> Int {
-  var liking = trader_count * (prospects(fair, trader) + purse_worth(fair, trader))
-  var strongest = Int.min_value()
-  for other in Trader.all {
-    if other == trader { continue }
-    theirs = prospects(fair, other)
-    liking -= theirs + pity(fair, other)
-    strongest = max(strongest, theirs)
-  }
-
-  liking - strongest
-}
-
-fn prospects(fair: Fair, trader: Trader) -> Int {
-  point * fair.score(trader) - curse_risk(fair, trader)
-}
-
-// Traders like to shop with someone who's hard up, and has a turn left to spend the money in.
-// Without this they starve the leader of custom, and a player who does well sits out for days with
-// an empty purse.
-fn pity(fair: Fair, trader: Trader) -> Int {
-  if turns_left(fair, trader) == 0 { return 0 }
-  60 * max(poverty_line - fair.ledger.purse(trader).value(), 0)
-}
-
-// Money scores nothing, so it matters less to the rich, and less as the fair runs out.
-fn purse_worth(fair: Fair, trader: Trader) -> Int {
-  purse = fair.ledger.purse(trader)
-  money = purse.value()
-  worth = 5 * money + 10 * min(money, 24) + 10 * min(money, 12) + 10 * min(purse.size(), 5)
-  worth * min(turns_left(fair, trader), 3) / 3
-}
-
-// Guesses what the coin will cost tonight, and at its next return.
-fn curse_risk(fair: Fair, trader: Trader) -> Int {
-  var risk = 0
-  if trader == fair.ledger.holder() {
-    risk += if has_turn_today(fair, trader) { point * toll / 3 } else { point * toll }
-  }
-
-  if trader == fair.ledger.home() {
-    turns_to_return = trader_count * (fair.return_night() - fair.day + 1) - fair.turns_taken
-    risk += point * bite * 2 / (2 + turns_to_return)
-  }
-
-  risk
-}
-
-fn turns_left(fair: Fair, trader: Trader) -> Int {
-  last_day - fair.day + if has_turn_today(fair, trader) { 1 } else { 0 }
-}
-
-fn has_turn_today(fair: Fair, trader: Trader) -> Bool {
-  fair.order()[fair.turns_taken..].has(trader)
 }

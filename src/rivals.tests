@@ -1,8 +1,10 @@
 import random
 import ./coins { Coin }
+import ./fair { last_day }
 import ./helpers { SmallPurse, buy_offer, fair_with, generated_fair, pass_until, swap_offer }
 import ./market { Market, Ware }
 import ./setup
+import ./traders { Trader }
 
 pub fn choose_offer(fair: Fair, skill: Skill) -> Offer? { choose_deal(fair, skill)?.offer }
 
