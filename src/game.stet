@@ -94,7 +94,7 @@ fn Game.play_turn(edit self) {
 
   claim before view.trade(_, offer, change) {
     if offer.seller() != old @human {
-      last rivals.choose_change(_, _, skill) returned given
+      last rivals.choose_change(_, _, _, skill) returned given
         and skill == old @skill
         and given == change
     }
@@ -127,7 +127,7 @@ fn Game.play_turn(edit self) {
   change = if deal.offer.seller() == @human {
     player.choose_change(@fair, deal, edit @kept)
   } else {
-    rivals.choose_change(@fair, deal, @skill)
+    rivals.choose_change(@fair, deal.offer, deal.changes, @skill)
   }
 
   story = view.trade(@fair, deal.offer, change)

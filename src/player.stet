@@ -108,7 +108,7 @@ pub fn choose_change(fair: Fair, deal: Deal, edit kept: Coins) -> Coins {
   }
 
   // A hint picks among the ways that are shown.
-  claim before rivals.choose_change(_, shown, _) { shown.changes == ways }
+  claim before rivals.choose_change(_, _, shown, _) { shown == ways }
 
   // Every way on the menu can be picked, at the first try.
   claim before ask(_, _, _) {
@@ -125,7 +125,10 @@ pub fn choose_change(fair: Fair, deal: Deal, edit kept: Coins) -> Coins {
   loop {
     match ask(fair, edit kept, "Which change? (a number from 1 to {menu.changes.size})") {
       :pick(number) if 1 <= number <= menu.changes.size => return menu.changes[number - 1]
-      :hint => Console.print("Hint: give {view.purse(rivals.choose_change(fair, menu, :sharp))}")
+      :hint => {
+        best = rivals.choose_change(fair, menu.offer, menu.changes, :sharp)
+        Console.print("Hint: give {view.purse(best)}")
+      }
       else => Console.print("A seller must make change when they can.")
     }
   }

@@ -31,7 +31,7 @@ test "a seller slips the coin into the change" (skill: Skill) {
     else panic("Mab can change that")
 
   expect deal.changes.size == 2
-  expect choose_change(fair, deal, skill) == Coins.of([:cursed])
+  expect choose_change(fair, deal.offer, deal.changes, skill) == Coins.of([:cursed])
 }
 
 test "a trader with nothing to buy passes" (skill: Skill) {
@@ -90,7 +90,7 @@ test "a rival slips the coin into what they give back" (skill: Skill) {
     else panic("Mab can match that")
 
   expect deal.changes.size == 2
-  expect choose_change(fair, deal, skill) == Coins.of([:three, :cursed])
+  expect choose_change(fair, deal.offer, deal.changes, skill) == Coins.of([:three, :cursed])
 }
 
 test "the fair's last move swaps the coin to someone that it will come home to" (skill: Skill) {
@@ -131,7 +131,7 @@ fn before_last_turn(held: [SmallPurse; 4], cursed: Trader, edit rng: random.Rng)
 // Returns the fair as it ends, after one last trade or a pass.
 fn ending(take fair: Fair, deal: Deal?, skill: Skill) -> Fair {
   if deal is some(made) {
-    fair.trade(made.offer, choose_change(fair, made, skill))
+    fair.trade(made.offer, choose_change(fair, made.offer, made.changes, skill))
   } else {
     fair.pass()
   }
@@ -175,7 +175,7 @@ fn sharp_trader_wins(seed: Int, sharp: Trader) -> Bool {
     if fair.is_dusk() {
       _ = setup.next_morning(edit fair, edit rng)
     } else if choose_deal(fair, if fair.buyer() == sharp { :sharp } else { :easy }) is some(deal) {
-      fair.trade(deal.offer, choose_change(fair, deal, :easy))
+      fair.trade(deal.offer, choose_change(fair, deal.offer, deal.changes, :easy))
     } else {
       fair.pass()
     }
