@@ -1,6 +1,7 @@
 // Reads what the player types.
 import ./coins { Coin, Coins }
 import ./fair { Aim, Offer }
+import ./kept { Kept }
 import ./market { Ware }
 import ./traders { Trader }
 
@@ -9,7 +10,8 @@ pub type Command =
   | pass
   | pick(Int)  // one of the numbered ways to make change
   | ways(Aim?)
-  | keep(Coins?)  // one of each value to hang on to, or none to see the list
+  | keep(Kept)  // replaces the list
+  | show_kept
   | hint
   | look
   | record
@@ -37,8 +39,8 @@ pub fn parse(line: Str) -> Command {
     ["swap", rival] => :ways(Aim.swap(parse_rival(rival)))
     ["swap", rival, ..] => :offer(parse_offer(:swap(parse_rival(rival)), words[2..]))
     ["swap"] => fail Mistake.unknown_rival
-    ["keep"] => :keep(none)
-    ["keep", "none"] => :keep(Coins.empty())
+    ["keep"] => :show_kept
+    ["keep", "none"] => :keep(Kept.nothing())
     ["keep", ..] => :keep(parse_kept(words[1..]))
     ["pass"] => :pass
     ["hint"] => :hint
@@ -55,10 +57,10 @@ fn parse_offer(aim: Aim, faces: [Str]) -> Offer {
   Offer { aim, payment: Coins.of(faces.map(face => parse_coin(face))) }
 }
 
-fn parse_kept(faces: [Str]) -> Coins {
+fn parse_kept(faces: [Str]) -> Kept {
   named = faces.map(face => parse_coin(face))
   if named.has(:cursed) { fail Mistake.keeps_curse }
-  Coins.of(Coin.all.filter(coin => named.has(coin)))
+  Kept.of(named)
 }
 
 fn parse_ware(name: Str) -> Ware { Ware.from_name(name) else fail Mistake.unknown_ware }

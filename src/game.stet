@@ -1,7 +1,7 @@
 // Runs a fair from its first morning to its last night, and tells what happens.
 import random { Rng }
-import ./coins { Coins }
 import ./fair { Fair }
+import ./kept { Kept }
 import ./player
 import ./poor
 import ./rivals { Skill }
@@ -13,8 +13,8 @@ pub type Game {
   fair: Fair,
   rng: Rng,
   skill: Skill,
-  human: Trader?,               // none if the player only watches
-  kept: Coins = Coins.empty(),  // one of each value that the player wants to hang on to
+  human: Trader?,  // none if the player only watches
+  kept: Kept = Kept.nothing(),
 }
 
 pub fn Game.new(seed: Int, skill: Skill, human: Trader?) -> Game {

@@ -1,6 +1,6 @@
 // These tests play one turn from a position that's set up by hand, on a simulated machine.
 import server/scenarios { run_command }
-import ./coins { Coin, Coins }
+import ./coins { Coin }
 import ./helpers { fair_with, pass_until }
 import ./transcript { move_prompt }
 
@@ -12,7 +12,7 @@ fn with_figs_left(mabs: List<Coin>) -> Fair {
 // Returns what one turn prints, given what the player types.
 pub fn turn(fair: Fair, input: Str, kept: List<Coin> = []) -> List<Text> {
   var lines = List<Text>()
-  scenarios.run(() => play_one_turn(fair, Coins.of(kept)), autostart: false, () => {
+  scenarios.run(() => play_one_turn(fair, Kept.of(kept)), autostart: false, () => {
     run = run_command("", input: input)
     expect run.exit_code == 0
     lines = run.stdout.lines().map(line => "{line}")
@@ -21,7 +21,7 @@ pub fn turn(fair: Fair, input: Str, kept: List<Coin> = []) -> List<Text> {
   lines
 }
 
-fn play_one_turn(fair: Fair, kept: Coins) -> u8 {
+fn play_one_turn(fair: Fair, kept: Kept) -> u8 {
   var game = Game { fair, rng: random.new(0), skill: :sharp, human: player.seat, kept }
   game.play_turn() catch _ { return 1 }
   0

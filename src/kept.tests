@@ -1,14 +1,13 @@
 // Tests of the keep command and its list. What the list does to a menu is in menu.tests.
 import server/scenarios { run_command }
-import ./coins { Coins }
 import ./commands { parse }
 import ./main { with_game }
 import ./transcript { farewell, replies }
 
 test "a list to keep has each value once, in whatever order it was typed" {
-  expect parse(each("keep 2 3", "KEEP 3 2 3")) == :keep(Coins.of([:two, :three]))
-  expect parse("keep None") == :keep(Coins.empty())
-  expect parse("keep") == :keep(none)
+  expect parse(each("keep 2 3", "KEEP 3 2 3")) == :keep(Kept.of([:two, :three]))
+  expect parse("keep None") == :keep(Kept.nothing())
+  expect parse("keep") == :show_kept
 }
 
 test "the cursed coin can't be kept, but a word that's no coin is named first" {

@@ -4,6 +4,7 @@ import system
 import ./coins { Coins }
 import ./commands { Command }
 import ./fair { Deal, Fair, Offer, SoldOut }
+import ./kept { Kept }
 import ./ledger { Refusal }
 import ./rivals
 import ./traders { Trader }
@@ -15,7 +16,7 @@ pub const seat: Trader = :pip
 pub type Left {}
 
 // Returns the deal that the player makes, or none if they pass.
-pub fn choose_deal(fair: Fair, edit kept: Coins) -> Deal? {
+pub fn choose_deal(fair: Fair, edit kept: Kept) -> Deal? {
   require not fair.is_dusk()
 
   // Nothing is bought or swapped but what the player last asked for.
@@ -76,14 +77,14 @@ fn propose(fair: Fair, offer: Offer) -> Deal? {
 }
 
 // Returns the change that the player gives as a seller. They're only asked if there's a choice.
-pub fn choose_change(fair: Fair, deal: Deal, edit kept: Coins) -> Coins {
+pub fn choose_change(fair: Fair, deal: Deal, edit kept: Kept) -> Coins {
   require not fair.is_dusk()
   claim if succeeds { deal.changes.has(result) }
 
   // A kept coin is only handed over if no way that does the same with the cursed coin spares them.
-  claim if succeeds and result.overlaps(old kept) {
+  claim if succeeds and not (old kept).is_spared_by(result) {
     every change in deal.changes {
-      if change.has_curse() == result.has_curse() { change.overlaps(old kept) }
+      if change.has_curse() == result.has_curse() { not (old kept).is_spared_by(change) }
     }
   }
 
@@ -140,28 +141,30 @@ spec fn is_curse_optional(ways: [Coins]) -> Bool {
 
 // The ways that hand over the cursed coin are one group, and the rest another. In each, this leaves
 // off the ways that hand over a kept coin, unless they all do.
-fn menu_of(deal: Deal, kept: Coins) -> Deal {
+fn menu_of(deal: Deal, kept: Kept) -> Deal {
   claim result.offer == deal.offer
   claim result.changes.is_empty() == deal.changes.is_empty()
   claim result.changes == deal.changes.filter(
-    way => not way.overlaps(kept) or every other in deal.changes {
-      if other.has_curse() == way.has_curse() { other.overlaps(kept) }
+    way => kept.is_spared_by(way) or every other in deal.changes {
+      if other.has_curse() == way.has_curse() { not kept.is_spared_by(other) }
     }
   )
 
-  sparing = deal.changes.filter(way => not way.overlaps(kept))
+  sparing = deal.changes.filter(way => kept.is_spared_by(way))
   changes = deal.changes.filter(
-    way => not way.overlaps(kept) or sparing.all(other => other.has_curse() != way.has_curse())
+    way => kept.is_spared_by(way) or sparing.all(other => other.has_curse() != way.has_curse())
   )
   Deal { ..deal, changes }
 }
 
 // Answers the commands that mean the same at every prompt, until another is typed, and returns
 // that.
-fn ask(fair: Fair, edit kept: Coins, prompt: Str) -> Command {
+fn ask(fair: Fair, edit kept: Kept, prompt: Str) -> Command {
   // A keep is never taken for a move or a choice of change.
   claim if succeeds {
-    result is not :keep(_) and last commands.parse returned command and command == result
+    result is not :keep(_) | :show_kept
+      and last commands.parse returned command
+      and command == result
   }
 
   loop {
@@ -175,9 +178,10 @@ fn ask(fair: Fair, edit kept: Coins, prompt: Str) -> Command {
 
     match command {
       :keep(list) => {
-        if list is some(coins) { kept = coins }
+        kept = list
         Console.print(view.keeping(kept))
       }
+      :show_kept => Console.print(view.keeping(kept))
       :look => view.print(view.board(fair, seat, kept))
       :record => Console.print(view.record(fair.ledger, fair.ledger.record.size))
       :help => view.print(view.rules() + [""] + view.command_list())

@@ -96,9 +96,9 @@ test "each group of ways is cut by itself, and what's left keeps its order" {
 
   offer = Offer { aim: :buy(:twine), payment: Coins.of([:seven, :seven, :seven]) }
   deal = Deal { offer, changes: copy ways[..] }
-  expect menu_of(deal, Coins.of([:two])).changes == [ways[2], ways[3]]
-  expect menu_of(deal, Coins.of([:five])).changes == [ways[1], ways[3]]
-  expect menu_of(deal, Coins.of([:two, :five])).changes == [ways[1], ways[2], ways[3]]
-  expect menu_of(deal, Coins.of([:three, :eleven])).changes == [ways[0], ways[2], ways[3]]
-  expect menu_of(deal, Coins.of([:three, :five, :seven])) == deal
+  expect menu_of(deal, Kept.of([:two])).changes == [ways[2], ways[3]]
+  expect menu_of(deal, Kept.of([:five])).changes == [ways[1], ways[3]]
+  expect menu_of(deal, Kept.of([:two, :five])).changes == [ways[1], ways[2], ways[3]]
+  expect menu_of(deal, Kept.of([:three, :eleven])).changes == [ways[0], ways[2], ways[3]]
+  expect menu_of(deal, Kept.of([:three, :five, :seven])) == deal
 }

@@ -2,6 +2,7 @@
 import unicode
 import ./coins { Coin, Coins }
 import ./fair { Aim, Deal, Fair, Night, Offer, bite, last_day, toll }
+import ./kept { Kept }
 import ./ledger { Ledger, Refusal, Tender }
 import ./market { Ware }
 import ./traders { Trader }
@@ -70,7 +71,7 @@ pub fn dawn(fair: Fair) -> Text {
 }
 
 // Shows the traders in today's order of play, with an arrow at the one whose turn it is.
-pub fn board(fair: Fair, player: Trader?, kept: Coins) -> List<Text> {
+pub fn board(fair: Fair, player: Trader?, kept: Kept) -> List<Text> {
   var rows: List<List<Text>> = [["", "Score", "Purse", "Stall: price (+points)"]]
   for turn, trader in fair.order() {
     arrow = if turn == fair.turns_taken { ">" } else { " " }
@@ -84,11 +85,11 @@ pub fn board(fair: Fair, player: Trader?, kept: Coins) -> List<Text> {
   }
 
   var lines = columns(rows, [:left, :right]) + [record(fair.ledger, links_on_board)]
-  if kept.size() > 0 { lines.push(keeping(kept)) }
+  if not kept.is_empty() { lines.push(keeping(kept)) }
   lines
 }
 
-pub fn keeping(kept: Coins) -> Text { "Keeping: {purse(kept)}" }
+pub fn keeping(kept: Kept) -> Text { "Keeping: {purse(kept.one_of_each)}" }
 
 // Shows the last `links` owners, with brackets around the one that the coin would go back to.
 pub fn record(ledger: Ledger, links: Size) -> Text {
@@ -217,7 +218,7 @@ pub fn refusal(ledger: Ledger, tender: Tender, reason: Refusal) -> Text {
 
 // Lists the ways in which the player can make change, what each would leave them, and any kept
 // coins that it would take.
-pub fn change_menu(fair: Fair, deal: Deal, kept: Coins) -> List<Text> {
+pub fn change_menu(fair: Fair, deal: Deal, kept: Kept) -> List<Text> {
   require not fair.is_dusk()
 
   Offer { aim, payment } = deal.offer
@@ -225,7 +226,7 @@ pub fn change_menu(fair: Fair, deal: Deal, kept: Coins) -> List<Text> {
   for index, change in deal.changes {
     left = fair.ledger.purse(deal.offer.seller()).minus(change).plus(payment)
     var row: List<Text> = ["  {index + 1})", "give {purse(change)}", "leaving you {purse(left)}"]
-    if change.overlaps(kept) { row.push("gives up kept {purse(change.matching(kept))}") }
+    if not kept.is_spared_by(change) { row.push("gives up kept {purse(kept.given_up_by(change))}") }
     rows.push(row)
   }
 

@@ -14,7 +14,7 @@ fn Ledger.hand_curse_to(edit self, owners: [Trader]) {
 }
 
 test "the board shows every purse and stall" {
-  expect board(with_two_stalls(), :pip, Coins.empty()) == [
+  expect board(with_two_stalls(), :pip, Kept.nothing()) == [
     "             Score  Purse    Stall: price (+points)",
     "> Pip (you)      0  2 5 13*  twine 4 (+2)",
     "  Mab            0  2 2 3    eggs 6 (+2), figs 11 (+3)",
