@@ -1,6 +1,7 @@
 // Tests of the menu of change, and of what keeping coins does to it.
 import server/scenarios { run_command }
 import ./game { turn }
+import ./helpers { buy_offer }
 import ./main { with_game }
 import ./swaps { with_mab_to_swap }
 import ./transcript { farewell, following, replies }
@@ -116,6 +117,24 @@ test "if every way hands over a kept coin, the player picks from them all" with 
 test "the only way to give it back is taken, even if it hands over a kept coin" with scenarios {
   expect turn(with_mab_to_swap([:seven], 5), "", kept: [:two])
     == ["Mab swaps with Pip: pays 7 and gets 2 5 back."]
+}
+
+test "each group of ways is cut by itself, and what's left keeps its order" {
+  ways = [
+    Coins.of([:two, :five, :eleven]),
+    Coins.of([:two, :three, :cursed]),
+    Coins.of([:five, :cursed]),
+    Coins.of([:seven, :eleven]),
+  ]
+
+  offer = buy_offer(:twine, [:seven, :seven, :seven])
+  deal = Deal { offer, changes: copy ways[..] }
+  expect Menu.of(deal, Kept.of([:two])).offer == offer
+  expect Menu.of(deal, Kept.of([:two])).ways == [ways[2], ways[3]]
+  expect Menu.of(deal, Kept.of([:five])).ways == [ways[1], ways[3]]
+  expect Menu.of(deal, Kept.of([:two, :five])).ways == [ways[1], ways[2], ways[3]]
+  expect Menu.of(deal, Kept.of([:three, :eleven])).ways == [ways[0], ways[2], ways[3]]
+  expect Menu.of(deal, Kept.of([:three, :five, :seven])).ways == deal.changes
 }
 
 test "keeping a coin doesn't hide the chance to be rid of the cursed one" with scenarios {

@@ -6,6 +6,7 @@ import ./commands { Command }
 import ./fair { Deal, Fair, Offer, SoldOut }
 import ./kept { Kept }
 import ./ledger { Refusal }
+import ./menu { Menu }
 import ./rivals
 import ./traders { Trader }
 import ./view
@@ -89,9 +90,9 @@ pub fn choose_change(fair: Fair, deal: Deal, edit kept: Kept) -> Coins {
   }
 
   // The menu goes by what was kept when the change fell due, whatever is typed at its prompt.
-  spec ways = menu_of(deal, old kept).changes
-  claim before view.change_menu(_, shown, marked) {
-    shown.offer == deal.offer and shown.changes == ways and marked == old kept
+  spec ways = Menu.of(deal, old kept).ways
+  claim before view.change_menu(_, shown) {
+    shown.offer == deal.offer and shown.ways == ways and shown.kept == old kept
   }
 
   claim if succeeds {
@@ -105,7 +106,7 @@ pub fn choose_change(fair: Fair, deal: Deal, edit kept: Kept) -> Coins {
   // If the change could either hand over the cursed coin or not, they're offered both.
   claim if is_curse_optional(deal.changes) {
     view.change_menu called
-      and every view.change_menu(_, shown, _) returned _ { is_curse_optional(shown.changes) }
+      and every view.change_menu(_, shown) returned _ { is_curse_optional(shown.ways) }
   }
 
   // A hint picks among the ways that are shown.
@@ -120,14 +121,14 @@ pub fn choose_change(fair: Fair, deal: Deal, edit kept: Kept) -> Coins {
 
   claim if fails { ask failed _ }
 
-  menu = menu_of(deal, kept)
-  if menu.changes is [only] { return only }
-  view.print(view.change_menu(fair, menu, kept))
+  menu = Menu.of(deal, kept)
+  if menu.ways is [only] { return only }
+  view.print(view.change_menu(fair, menu))
   loop {
-    match ask(fair, edit kept, "Which change? (a number from 1 to {menu.changes.size})") {
-      :pick(number) if 1 <= number <= menu.changes.size => return menu.changes[number - 1]
+    match ask(fair, edit kept, "Which change? (a number from 1 to {menu.ways.size})") {
+      :pick(number) if 1 <= number <= menu.ways.size => return menu.ways[number - 1]
       :hint => {
-        best = rivals.choose_change(fair, menu.offer, menu.changes, :sharp)
+        best = rivals.choose_change(fair, menu.offer, menu.ways, :sharp)
         Console.print("Hint: give {view.purse(best)}")
       }
       else => Console.print("A seller must make change when they can.")
@@ -137,24 +138,6 @@ pub fn choose_change(fair: Fair, deal: Deal, edit kept: Kept) -> Coins {
 
 spec fn is_curse_optional(ways: [Coins]) -> Bool {
   ways.any(way => way.has_curse()) and ways.any(way => not way.has_curse())
-}
-
-// The ways that hand over the cursed coin are one group, and the rest another. In each, this leaves
-// off the ways that hand over a kept coin, unless they all do.
-fn menu_of(deal: Deal, kept: Kept) -> Deal {
-  claim result.offer == deal.offer
-  claim result.changes.is_empty() == deal.changes.is_empty()
-  claim result.changes == deal.changes.filter(
-    way => kept.is_spared_by(way) or every other in deal.changes {
-      if other.has_curse() == way.has_curse() { not kept.is_spared_by(other) }
-    }
-  )
-
-  sparing = deal.changes.filter(way => kept.is_spared_by(way))
-  changes = deal.changes.filter(
-    way => kept.is_spared_by(way) or sparing.all(other => other.has_curse() != way.has_curse())
-  )
-  Deal { ..deal, changes }
 }
 
 // Answers the commands that mean the same at every prompt, until another is typed, and returns

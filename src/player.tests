@@ -85,20 +85,3 @@ test "quitting, or the end of the input, leaves the fair" with scenarios {
     expect replies("") == [farewell]
   })
 }
-
-test "each group of ways is cut by itself, and what's left keeps its order" {
-  ways = [
-    Coins.of([:two, :five, :eleven]),
-    Coins.of([:two, :three, :cursed]),
-    Coins.of([:five, :cursed]),
-    Coins.of([:seven, :eleven]),
-  ]
-
-  offer = Offer { aim: :buy(:twine), payment: Coins.of([:seven, :seven, :seven]) }
-  deal = Deal { offer, changes: copy ways[..] }
-  expect menu_of(deal, Kept.of([:two])).changes == [ways[2], ways[3]]
-  expect menu_of(deal, Kept.of([:five])).changes == [ways[1], ways[3]]
-  expect menu_of(deal, Kept.of([:two, :five])).changes == [ways[1], ways[2], ways[3]]
-  expect menu_of(deal, Kept.of([:three, :eleven])).changes == [ways[0], ways[2], ways[3]]
-  expect menu_of(deal, Kept.of([:three, :five, :seven])) == deal
-}

@@ -5,6 +5,7 @@ import ./fair { Aim, Deal, Fair, Night, Offer, bite, last_day, toll }
 import ./kept { Kept }
 import ./ledger { Ledger, Refusal, Tender }
 import ./market { Ware }
+import ./menu { Menu }
 import ./traders { Trader }
 
 // The board shows this much of the record's end, which is more than a jump needs.
@@ -218,19 +219,20 @@ pub fn refusal(ledger: Ledger, tender: Tender, reason: Refusal) -> Text {
 
 // Lists the ways in which the player can make change, what each would leave them, and any kept
 // coins that it would take.
-pub fn change_menu(fair: Fair, deal: Deal, kept: Kept) -> List<Text> {
+pub fn change_menu(fair: Fair, menu: Menu) -> List<Text> {
   require not fair.is_dusk()
 
-  Offer { aim, payment } = deal.offer
+  Offer { aim, payment } = menu.offer
   var rows = List<List<Text>>()
-  for index, change in deal.changes {
-    left = fair.ledger.purse(deal.offer.seller()).minus(change).plus(payment)
+  for index, change in menu.ways {
+    left = fair.ledger.purse(menu.offer.seller()).minus(change).plus(payment)
     var row: List<Text> = ["  {index + 1})", "give {purse(change)}", "leaving you {purse(left)}"]
-    if not kept.is_spared_by(change) { row.push("gives up kept {purse(kept.given_up_by(change))}") }
+    given_up = menu.kept.given_up_by(change)
+    if given_up.size() > 0 { row.push("gives up kept {purse(given_up)}") }
     rows.push(row)
   }
 
-  owed = deal.changes[0].value()
+  owed = menu.ways[0].value()
   demand = match aim {
     :buy(ware) => "pays {purse(payment)} for your {ware}, and you owe {owed} in change"
     :swap(_) => "hands you {purse(payment)}, and you owe {owed} in other coins"
