@@ -1,6 +1,6 @@
 // The rules of the fair: whose turn it is, what a purchase or a swap does, and what happens at
 // night. Everything here is public knowledge, and nothing is left to chance.
-import ./coins { Coin, Coins }
+import ./coins { Coin, Coins, Till }
 import ./ledger { Ledger, Tender, Terms }
 import ./market { Market, Ware }
 import ./traders { Trader, trader_count }
@@ -35,12 +35,14 @@ pub type Aim = buy(Ware) | swap(Trader)
 
 pub data Offer { aim: Aim, payment: Coins }
 
-pub fn Offer.seller(self) -> Trader {
-  match @aim {
+pub fn Aim.seller(self) -> Trader {
+  match self {
     :buy(ware) => ware.seller
     :swap(rival) => rival
   }
 }
+
+pub fn Offer.seller(self) -> Trader { @aim.seller() }
 
 pub fn Offer.is_purchase(self) -> Bool { @aim is :buy(_) }
 
@@ -162,110 +164,60 @@ pub spec fn Fair.is_listed(self, offer: Offer, deals: [Deal]) -> Bool {
   }
 }
 
-// Returns every purchase that the buyer could make, and then every swap.
+// Returns every purchase that the buyer could make, and then every swap. The computer traders call
+// this thousands of times a turn, so it sorts each purse into a till just once.
 pub fn Fair.deals(self) -> List<Deal> {
   require not @is_dusk()
   claim every deal in result { @is_deal(deal) }
   claim every offer: Offer { @is_listed(offer, result) }
   claim result.is_empty() == @is_stuck()
 
-  @purchases() + @swaps()
+  payments = @ledger.purse(@buyer()).handfuls()
+  tills = Trader.all.map(trader => Till.of(@ledger.purse(trader)))
+  aims = Ware.all.map(ware => Aim.buy(ware)) + Trader.all.map(rival => Aim.swap(rival))
+  aims.flat_map(aim => @deals_for(aim, payments, tills[Int(aim.seller())]))
 }
 
-// Works through the buyer's possible payments, and returns those that would buy something. The
-// computer traders call this thousands of times a turn, so it goes through each purse just once.
-fn Fair.purchases(self) -> List<Deal> {
+// Tries each of the buyer's possible payments for one ware, or for a swap with one rival.
+fn Fair.deals_for(self, aim: Aim, payments: [Coins], till: Till) -> List<Deal> {
   require not @is_dusk()
-  claim every deal in result { @is_deal(deal) }
-  claim every offer: Offer {
-    if offer.aim is :buy(_) { @is_listed(offer, result) }
+  proved require till.purse == @ledger.purse(aim.seller())
+  proved require every payment: Coins {
+    payments.has(payment) == @ledger.purse(@buyer()).covers(payment)
   }
 
-  payments = @ledger.purse(@buyer()).handfuls()
+  claim every deal in result { @is_deal(deal) }
+  claim every payment: Coins { @is_listed(Offer { aim, payment }, result) }
+
+  if aim.seller() == @buyer() { return [] }
   var deals = List<Deal>()
-  for sellers_done, seller in Trader.all {
+  for tried, payment in payments {
     invariant every deal in deals { @is_deal(deal) }
-    invariant every offer: Offer {
-      if offer.aim is :buy(_) and Int(offer.seller()) < sellers_done { @is_listed(offer, deals) }
+    invariant every earlier in payments[..tried] {
+      @is_listed(Offer { aim, payment: earlier }, deals)
     }
 
-    if seller == @buyer() { continue }
-    changes_by_value = @ledger.purse(seller).handfuls().group_by(change => change.value())
-    stall = @market.stall(seller)
-    for wares_done, (ware, price) in stall {
-      invariant every deal in deals { @is_deal(deal) }
-      invariant every offer: Offer {
-        if (offer.aim is :buy(_) and Int(offer.seller()) < sellers_done)
-            or stall[..wares_done].any(lot => offer.aim == :buy(lot.0)) {
-          @is_listed(offer, deals)
-        }
-      }
-
-      prove stall.has((ware, price))
-      prove ware.seller == seller and @market.price(ware) == price
-      for payments_done, payment in payments {
-        invariant every deal in deals { @is_deal(deal) }
-        invariant every offer: Offer {
-          if (offer.aim is :buy(_) and Int(offer.seller()) < sellers_done)
-              or stall[..wares_done].any(lot => offer.aim == :buy(lot.0))
-              or (offer.aim == :buy(ware) and payments[..payments_done].has(offer.payment)) {
-            @is_listed(offer, deals)
-          }
-        }
-
-        changes = changes_by_value.get(payment.value() - price) else continue
-        prove payments.has(payment)
-        prove every change: Coins {
-          changes.has(change)
-            == (@ledger.purse(seller).covers(change) and change.value() == payment.value() - price)
-        }
-
-        prove @is_deal(Deal { offer: Offer { aim: :buy(ware), payment }, changes })
-        deals.push(Deal { offer: Offer { aim: :buy(ware), payment }, changes })
-      }
-    }
+    offer = Offer { aim, payment }
+    changes = @changes_for(offer, till)
+    if not changes.is_empty() { deals.push(Deal { offer, changes }) }
   }
 
   deals
 }
 
-// Returns the handfuls of the buyer's coins that a rival could match in other coins.
-fn Fair.swaps(self) -> List<Deal> {
-  require not @is_dusk()
-  claim every deal in result { @is_deal(deal) }
-  claim every offer: Offer {
-    if offer.aim is :swap(_) { @is_listed(offer, result) }
+// Returns the ways in which the seller could make change from their till, if there are any.
+fn Fair.changes_for(self, offer: Offer, till: Till) -> List<Coins> {
+  proved require not @is_dusk() and offer.seller() != @buyer()
+  proved require till.purse == @ledger.purse(offer.seller())
+    and @ledger.purse(@buyer()).covers(offer.payment)
+  claim every change: Coins { result.has(change) == @can_trade(offer, change) }
+
+  paid = offer.payment.value()
+  match offer.aim {
+    :buy(ware) => till.ways_to_make(paid - (@market.price(ware) else return []))
+    :swap(_) if paid == 0 => []
+    :swap(_) => till.ways_to_make(paid).into_filtered(change => not change.overlaps(offer.payment))
   }
-
-  payments = @ledger.purse(@buyer()).handfuls()
-  var deals = List<Deal>()
-  for rivals_done, rival in Trader.all {
-    invariant every deal in deals { @is_deal(deal) }
-    invariant every offer: Offer {
-      if offer.aim is :swap(other) and Int(other) < rivals_done { @is_listed(offer, deals) }
-    }
-
-    if rival == @buyer() { continue }
-    handfuls = @ledger.purse(rival).handfuls()
-    for payments_done, payment in payments {
-      invariant every deal in deals { @is_deal(deal) }
-      invariant every offer: Offer {
-        if offer.aim is :swap(other)
-            and (Int(other) < rivals_done
-              or (other == rival and payments[..payments_done].has(offer.payment))) {
-          @is_listed(offer, deals)
-        }
-      }
-
-      worth = payment.value()
-      changes = handfuls.filter(change => change.value() == worth and not change.overlaps(payment))
-      if worth > 0 and changes.size > 0 {
-        deals.push(Deal { offer: Offer { aim: :swap(rival), payment }, changes })
-      }
-    }
-  }
-
-  deals
 }
 
 // Takes the buyer's turn by buying a ware or swapping, with the change that the seller chose.
