@@ -33,6 +33,9 @@ pub data Tally { won: Size = 0, lost: Size = 0 }
 // trader the seller, even in a swap.
 pub type Aim = buy(Ware) | swap(Trader)
 
+// A move as a trader says it, such as "buy figs 5 3". It has no buyer or price, since those depend
+// on when it's made. The ledger knows nothing of wares or turns, so it takes a Tender and its Terms
+// in place of an Offer and its Aim. `Fair.tender` makes the one from the other.
 pub data Offer { aim: Aim, payment: Coins }
 
 pub fn Aim.seller(self) -> Trader {
@@ -107,6 +110,7 @@ pub fn Fair.return_night(self) -> Int {
   @day.round_up(nights_per_return)
 }
 
+// Puts an offer in the ledger's words, by filling in whose turn it is and today's price.
 pub fn Fair.tender(self, offer: Offer) -> Tender {
   require not @is_dusk()
   claim fails == (offer.aim is :buy(ware) and @market.price(ware) is none)
@@ -225,12 +229,18 @@ pub fn Fair.trade(edit self, offer: Offer, change: Coins) {
   require not @is_dusk()
   spec before = old self
   claim if fails { self == before }
+
+  // When a trade is allowed is written down twice: in the ledger's rules, which judge what the
+  // player types, and in `can_trade`, which the list of deals answers to. Claiming both shows that
+  // they agree, and that the fair adds no refusal to the ledger's but a ware that has sold out.
   claim succeeds
     == (not (offer.aim is :buy(ware) and before.market.price(ware) is none)
       and before.ledger.can_pay(before.tender(offer))
       and before.ledger.is_right_change(before.tender(offer), change))
 
   claim succeeds == before.can_trade(offer, change)
+
+  // The coins move as the ledger says, and the turn ends.
   claim if succeeds {
     @ledger.is_after_trade(before.ledger, before.tender(offer), change)
       and @turns_taken == before.turns_taken + 1

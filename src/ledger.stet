@@ -16,7 +16,8 @@ pub type Ledger {
   }
 
 // What a buyer puts on the counter. In a swap, the buyer is the one who asks for it, the seller is
-// their rival, and the change is what's given back.
+// their rival, and the change is what's given back. This is the fair's Offer with its buyer and
+// price filled in and its ware left out, since only money matters here.
 pub data Tender { buyer: Trader, seller: Trader, terms: Terms, payment: Coins }
 
 pub type Terms = sale(price: Size) | swap
