@@ -156,37 +156,22 @@ pub fn Coins.ways_to_make(self, amount: Int) -> List<Coins> {
   @handfuls().filter(part => part.value() == amount)
 }
 
-// A purse with its handfuls grouped by their worth, for making change from it many times over.
-pub type Till { pub readonly purse: Coins, by_worth: Map<Int, List<Coins>> }
-  // Every handful's worth has a group, which holds just the handfuls of that worth.
-  claim every part: Coins {
-    if @purse.covers(part) { @by_worth.has(part.value()) }
-  }
-  claim every amount, ways in @by_worth {
-    every part: Coins {
-      ways.has(part) == (@purse.covers(part) and part.value() == amount)
-    }
-  }
+// A purse's handfuls, grouped by their worth, for making change from it many times over.
+pub type Till { by_worth: Map<Int, List<Coins>> }
 
 pub fn Till.of(purse: Coins) -> Till {
-  claim result.purse == purse
+  claim result.is_of(purse)
 
-  handfuls = purse.handfuls()
-  by_worth = handfuls.group_by(part => part.value())
-  prove every amount: Int, part: Coins {
-    if by_worth.get(amount) is some(ways) {
-      ways.has(part) == (handfuls.has(part) and part.value() == amount)
-    }
+  Till { by_worth: purse.handfuls().group_by(part => part.value()) }
+}
+
+// Says whether the till has every handful of the purse under its worth, and nothing else.
+pub spec fn Till.is_of(self, purse: Coins) -> Bool {
+  every amount: Int, part: Coins {
+    (@by_worth.get(amount) is some(ways) and ways.has(part))
+      == (purse.covers(part) and part.value() == amount)
   }
-
-  Till { purse, by_worth }
 }
 
 // Returns every handful of the purse that's worth exactly `amount`, without searching it again.
-pub fn Till.ways_to_make(self, amount: Int) -> List<Coins> {
-  claim every part: Coins {
-    result.has(part) == (@purse.covers(part) and part.value() == amount)
-  }
-
-  @by_worth.get(amount) else []
-}
+pub fn Till.ways_to_make(self, amount: Int) -> List<Coins> { @by_worth.get(amount) else [] }

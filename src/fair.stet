@@ -38,6 +38,13 @@ pub type Aim = buy(Ware) | swap(Trader)
 // in place of an Offer and its Aim. `Fair.tender` makes the one from the other.
 pub data Offer { aim: Aim, payment: Coins }
 
+// Returns every aim: the wares, and then the traders to swap with.
+fn all_aims() -> List<Aim> {
+  claim every aim: Aim { result.has(aim) }
+
+  Ware.all.map(ware => Aim.buy(ware)) + Trader.all.map(rival => Aim.swap(rival))
+}
+
 pub fn Aim.seller(self) -> Trader {
   match self {
     :buy(ware) => ware.seller
@@ -178,20 +185,33 @@ pub fn Fair.deals(self) -> List<Deal> {
 
   payments = @ledger.purse(@buyer()).handfuls()
   tills = Trader.all.map(trader => Till.of(@ledger.purse(trader)))
-  aims = Ware.all.map(ware => Aim.buy(ware)) + Trader.all.map(rival => Aim.swap(rival))
-  aims.flat_map(aim => @deals_for(aim, payments, tills[Int(aim.seller())]))
+  aims = all_aims()
+  var deals = List<Deal>()
+  for tried, aim in aims {
+    invariant every deal in deals { @is_deal(deal) }
+    invariant every offer: Offer {
+      if aims[..tried].has(offer.aim) { @is_listed(offer, deals) }
+    }
+
+    deals.append(@deals_for(aim, payments, tills[Int(aim.seller())]))
+  }
+
+  prove if deals.size > 0 { @can_trade(deals[0].offer, deals[0].changes[0]) }
+  deals
 }
 
 // Tries each of the buyer's possible payments for one ware, or for a swap with one rival.
 fn Fair.deals_for(self, aim: Aim, payments: [Coins], till: Till) -> List<Deal> {
   require not @is_dusk()
-  proved require till.purse == @ledger.purse(aim.seller())
+  proved require till.is_of(@ledger.purse(aim.seller()))
   proved require every payment: Coins {
     payments.has(payment) == @ledger.purse(@buyer()).covers(payment)
   }
 
   claim every deal in result { @is_deal(deal) }
-  claim every payment: Coins { @is_listed(Offer { aim, payment }, result) }
+  claim every offer: Offer {
+    if offer.aim == aim { @is_listed(offer, result) }
+  }
 
   if aim.seller() == @buyer() { return [] }
   var deals = List<Deal>()
@@ -212,7 +232,7 @@ fn Fair.deals_for(self, aim: Aim, payments: [Coins], till: Till) -> List<Deal> {
 // Returns the ways in which the seller could make change from their till, if there are any.
 fn Fair.changes_for(self, offer: Offer, till: Till) -> List<Coins> {
   proved require not @is_dusk() and offer.seller() != @buyer()
-  proved require till.purse == @ledger.purse(offer.seller())
+  proved require till.is_of(@ledger.purse(offer.seller()))
     and @ledger.purse(@buyer()).covers(offer.payment)
   claim every change: Coins { result.has(change) == @can_trade(offer, change) }
 
