@@ -66,6 +66,19 @@ pub data Deal { offer: Offer, changes: List<Coins> }
 // Returns what the buyer would be out of pocket, which is the same whichever change they get.
 pub fn Deal.price(self) -> Int { @offer.payment.value() - @changes[0].value() }
 
+// What a deal would do with the cursed coin.
+pub type CurseFate =
+  | stays
+  | forced   // it's in the payment
+  | dragged  // it's in every way to make change
+  | risked   // it's in some of them, and the seller chooses
+
+pub fn Deal.curse_fate(self) -> CurseFate {
+  if @offer.payment.has_curse() { return :forced }
+  if not @changes.any(way => way.has_curse()) { return :stays }
+  if @changes.all(way => way.has_curse()) { :dragged } else { :risked }
+}
+
 pub type SoldOut { pub ware: Ware }
 
 // Who paid the toll, and who was bitten, if the coin returned.
@@ -298,6 +311,12 @@ pub fn Fair.trade(edit self, offer: Offer, change: Coins) {
   @turns_taken += 1
 }
 
+// Says whether a trade that's about to be made would take all the seller's coins, and give them
+// fewer.
+pub fn Fair.strips_seller(self, offer: Offer, change: Coins) -> Bool {
+  change == @ledger.purse(offer.seller()) and offer.payment.size() < change.size()
+}
+
 pub fn Fair.pass(edit self) {
   require not @is_dusk()
   claim self == Fair { ..old self, turns_taken: old @turns_taken + 1 }
@@ -358,6 +377,9 @@ pub fn Fair.restock(edit self, market: Market) {
 
   @market = market
 }
+
+// Returns the traders from the highest score to the lowest. Those who tie are in seat order.
+pub fn Fair.standings(self) -> List<Trader> { Trader.all.sorted_by(trader => -@score(trader)) }
 
 // Returns the traders with the highest score. A tie is shared.
 pub fn Fair.leaders(self) -> List<Trader> {

@@ -49,7 +49,7 @@ pub fn choose_deal(fair: Fair, edit kept: Kept) -> Deal? {
     match ask(fair, edit kept, prompt) {
       :offer(offer) => if propose(fair, offer) is some(deal) { return deal }
       :pass => return none
-      :ways(only) => view.print(view.ways(fair, only))
+      :ways(only) => view.print(view.list_of_ways(fair, only))
       :hint => Console.print(view.hint(rivals.choose_deal(fair, :sharp)))
       else => Console.print("Nobody is waiting for change.")
     }

@@ -5,11 +5,11 @@ import ./traders { Trader }
 
 const poverty_line = 10
 
-// Returns how far the trader's purse is below the poverty line. It's 0 if they have no turn left,
-// since more money would be of no use to them.
+// A trader is poor if their purse is below the poverty line, and they have a turn left in which to
+// spend more. This returns how far below it they are, or 0 if they aren't poor.
 pub fn shortfall(fair: Fair, trader: Trader) -> Int {
-  if fair.turns_left(trader) == 0 { return 0 }
-  max(poverty_line - fair.ledger.purse(trader).value(), 0)
+  money = fair.ledger.purse(trader).value()
+  if money < poverty_line and fair.turns_left(trader) > 0 { poverty_line - money } else { 0 }
 }
 
 fn is_poor(fair: Fair, trader: Trader) -> Bool {
@@ -20,9 +20,7 @@ fn is_poor(fair: Fair, trader: Trader) -> Bool {
 
 // A purchase is plain if the cursed coin is neither in the payment nor in any way to make change.
 fn is_plain_purchase(deal: Deal) -> Bool {
-  deal.offer.is_purchase()
-    and not deal.offer.payment.has_curse()
-    and not deal.changes.any(way => way.has_curse())
+  deal.offer.is_purchase() and deal.curse_fate() == :stays
 }
 
 // A plain purchase from a rival who isn't poor gives way to a plain one from a poor rival, for at

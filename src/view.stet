@@ -4,9 +4,9 @@ import ./coins { Coin, Coins }
 import ./fair { Aim, Deal, Fair, Night, Offer, bite, last_day, toll }
 import ./kept { Kept }
 import ./ledger { Ledger, Refusal, Tender }
-import ./market { Ware }
 import ./menu { Menu }
 import ./traders { Trader }
+import ./ways
 
 // The board shows this much of the record's end, which is more than a jump needs.
 const links_on_board = 6
@@ -126,7 +126,7 @@ pub fn trade(fair: Fair, offer: Offer, change: Coins) -> List<Text> {
     lines.push("  * The cursed coin comes out in {buyer}'s change!")
   }
 
-  if change.size() > offer.payment.size() and change == fair.ledger.purse(offer.seller()) {
+  if fair.strips_seller(offer, change) {
     lines.push("  * That takes every coin that {seller} had.")
   }
 
@@ -134,40 +134,16 @@ pub fn trade(fair: Fair, offer: Offer, change: Coins) -> List<Text> {
 }
 
 // Lists the payments that would work for one ware or one rival, or for all if none is named.
-pub fn ways(fair: Fair, only: Aim?) -> List<Text> {
+pub fn list_of_ways(fair: Fair, only: Aim?) -> List<Text> {
   require not fair.is_dusk()
 
-  deals = deals_to_show(fair, only)
+  deals = ways.list(fair, only)
   if deals.is_empty() {
     wish = if only is some(:swap(rival)) { "swap with {rival.title}" } else { "buy that" }
     return ["You have no way to {wish}."]
   }
 
   columns(deals.map(deal => way(deal, fair.ledger.next_home())), [])
-}
-
-fn deals_to_show(fair: Fair, only: Aim?) -> List<Deal> {
-  require not fair.is_dusk()
-
-  // Every possible move of the kind that was asked for is shown, and no other.
-  claim every deal in result {
-    fair.is_deal(deal) and (only is none or deal.offer.aim == only)
-  }
-
-  claim every offer: Offer {
-    if only is none or offer.aim == only { fair.is_listed(offer, result) }
-  }
-
-  deals = fair.deals().filter(deal => only is none or deal.offer.aim == only)
-  deals.sorted_by(deal => (place(deal.offer.aim), deal.offer.payment.value()))
-}
-
-// The wares come first, and then the rivals to swap with.
-fn place(aim: Aim) -> Int {
-  match aim {
-    :buy(ware) => Int(ware)
-    :swap(rival) => Ware.all.size + Int(rival)
-  }
 }
 
 // `home` is where the record would point if the deal moved the cursed coin.
@@ -180,12 +156,11 @@ fn way(deal: Deal, home: Trader) -> List<Text> {
     if changes[0].size() == 0 { "exact" } else { "get {back}" },
   ]
 
-  if offer.payment.has_curse() {
-    row.push("curses {offer.seller().title} (home: {home.title})")
-  } else if changes.all(change => change.has_curse()) {
-    row.push("drags the coin out (home: {home.title})")
-  } else if changes.any(change => change.has_curse()) {
-    row.push("risks the coin (home: {home.title})")
+  match deal.curse_fate() {
+    :stays => {}
+    :forced => row.push("curses {offer.seller().title} (home: {home.title})")
+    :dragged => row.push("drags the coin out (home: {home.title})")
+    :risked => row.push("risks the coin (home: {home.title})")
   }
 
   row
@@ -266,7 +241,7 @@ pub fn night(spent: Night) -> List<Text> {
 
 pub fn results(fair: Fair, player: Trader?) -> List<Text> {
   var rows: List<List<Text>> = [["", "Wares", "Curse", "Score"]]
-  for trader in Trader.all.sorted_by(each => -fair.score(each)) {
+  for trader in fair.standings() {
     points = [fair.tally(trader).won, -fair.tally(trader).lost, fair.score(trader)]
     rows.push(["  {name(trader, player)}"] + points.map(number => "{number}"))
   }

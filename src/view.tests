@@ -1,4 +1,5 @@
 import ./helpers { buy_offer, fair_with }
+import ./market { Ware }
 
 // It's Pip's turn, and he has the cursed coin. Only he and Mab have any coins or wares.
 fn with_two_stalls() -> Fair {
@@ -47,18 +48,18 @@ test "a tie is shared" {
 
 test "the ways say where the coin may go" {
   fair = fair_with([[:seven, :eleven], [:two, :eleven], [], []], :mab, [(:figs, 5), (:honey, 3)])
-  expect ways(fair, none) == [
+  expect list_of_ways(fair, none) == [
     "  buy figs 7      +3  get 2",
     "  buy figs 7 11   +3  get 2 11 or 13*  risks the coin (home: Mab)",
     "  buy honey 7 11  +4  get 2 13*        drags the coin out (home: Mab)",
   ]
 
-  expect ways(with_two_stalls(), Aim.buy(:figs)) == [
+  expect list_of_ways(with_two_stalls(), Aim.buy(:figs)) == [
     "  buy figs 13*    +3  get 2      curses Mab (home: Pip)",
     "  buy figs 2 13*  +3  get 2 2    curses Mab (home: Pip)",
     "  buy figs 5 13*  +3  get 2 2 3  curses Mab (home: Pip)",
   ]
-  expect ways(with_two_stalls(), Aim.buy(each(Ware.twine, Ware.ink)))
+  expect list_of_ways(with_two_stalls(), Aim.buy(each(Ware.twine, Ware.ink)))
     == ["You have no way to buy that."]
 }
 
@@ -73,8 +74,8 @@ fn after_two_moves() -> Fair {
 test "the ways name the home that the coin would have after its move" {
   fair = after_two_moves()
   expect record(fair.ledger, 6) == "Record: [Wren] > Mab > Osric*   (home: Wren)"
-  expect ways(fair, Aim.buy(:ink)).last()
+  expect list_of_ways(fair, Aim.buy(:ink)).last()
     == "  buy ink 5 11  +3  get 13*  drags the coin out (home: Mab)"
-  expect ways(fair, Aim.swap(:osric)).last()
+  expect list_of_ways(fair, Aim.swap(:osric)).last()
     == "  swap osric 5 11  +0  get 2 7 7 or 3 13*  risks the coin (home: Mab)"
 }
