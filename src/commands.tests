@@ -1,5 +1,5 @@
 import ./helpers { buy_offer, swap_offer }
-import ./view
+import ./view/layout
 
 test "case, spaces, the coins' order and the star don't matter" {
   expected = Command.offer(buy_offer(:figs, [:two, :two, :cursed]))
@@ -8,7 +8,7 @@ test "case, spaces, the coins' order and the star don't matter" {
 
 test "any payment can be typed as it's shown" (ware: Ware, first: Coin, rest: List<Coin>) {
   payment = Coins.of(rest + [first])
-  expect parse("buy {ware} {view.purse(payment)}") == :offer(Offer { aim: :buy(ware), payment })
+  expect parse("buy {ware} {layout.purse(payment)}") == :offer(Offer { aim: :buy(ware), payment })
 }
 
 test "a swap names a rival in any case, and its coins as a purchase does" {

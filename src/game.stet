@@ -7,7 +7,10 @@ import ./poor
 import ./rivals { Skill }
 import ./setup
 import ./traders { Trader }
-import ./view
+import ./view/board
+import ./view/help
+import ./view/layout
+import ./view/news
 
 pub type Game {
   fair: Fair,
@@ -24,23 +27,23 @@ pub fn Game.new(seed: Int, skill: Skill, human: Trader?) -> Game {
 }
 
 pub fn Game.play(edit self) {
-  if @human is not none { view.print([""] + view.rules()) }
+  if @human is not none { layout.print([""] + help.rules()) }
   while not @fair.is_over { @play_day() }
-  view.print([""] + view.results(@fair, @human))
+  layout.print([""] + news.results(@fair, @human))
 }
 
 fn Game.play_day(edit self) {
-  view.print(["", view.dawn(@fair)])
+  layout.print(["", news.dawn(@fair)])
   while not @fair.is_dusk() {
     // The board is shown once a day, when it's of most use.
     if @fair.buyer() == (@human else @fair.order()[0]) {
-      view.print([""] + view.board(@fair, @human, @kept) + [""])
+      layout.print([""] + board.show(@fair, @human, @kept) + [""])
     }
 
     @play_turn()
   }
 
-  view.print(view.night(setup.next_morning(edit @fair, edit @rng)))
+  layout.print(news.night(setup.next_morning(edit @fair, edit @rng)))
 }
 
 fn Game.play_turn(edit self) {
@@ -48,29 +51,29 @@ fn Game.play_turn(edit self) {
 
   // Whoever chose it, the trade that's told of is one that the rules allow, and is the one that's
   // made.
-  claim before view.trade(fair, offer, change) {
+  claim before news.trade(fair, offer, change) {
     fair == old @fair and fair.can_trade(offer, change)
   }
 
-  claim every view.trade(fair, offer, change) returned _ {
+  claim every news.trade(fair, offer, change) returned _ {
     @fair.ledger.is_after_trade(fair.ledger, fair.tender(offer), change)
   }
 
-  claim if view.trade never called { @fair.ledger == old @fair.ledger }
+  claim if news.trade never called { @fair.ledger == old @fair.ledger }
 
   // The player's own moves are left to them.
   claim player.choose_deal called == (old @fair.buyer() == old @human)
   claim if succeeds {
-    after player.choose_deal(_, _) returned some(_) { view.trade called }
+    after player.choose_deal(_, _) returned some(_) { news.trade called }
   }
 
-  claim before view.trade(fair, offer, _) {
+  claim before news.trade(fair, offer, _) {
     if fair.buyer() == old @human {
       last player.choose_deal returned some(deal) and deal.offer == offer
     }
   }
 
-  claim before view.trade(_, offer, change) {
+  claim before news.trade(_, offer, change) {
     if offer.seller() == old @human { last player.choose_change returned given and given == change }
   }
 
@@ -84,7 +87,7 @@ fn Game.play_turn(edit self) {
   claim if fails { player.choose_deal failed _ or player.choose_change failed _ }
 
   // The computer's moves are its own too, and are chosen with the skill that the game was given.
-  claim before view.trade(fair, offer, _) {
+  claim before news.trade(fair, offer, _) {
     if fair.buyer() != old @human {
       last rivals.choose_deal(_, skill) returned some(deal)
         and skill == old @skill
@@ -92,7 +95,7 @@ fn Game.play_turn(edit self) {
     }
   }
 
-  claim before view.trade(_, offer, change) {
+  claim before news.trade(_, offer, change) {
     if offer.seller() != old @human {
       last rivals.choose_change(_, _, _, skill) returned given
         and skill == old @skill
@@ -101,7 +104,7 @@ fn Game.play_turn(edit self) {
   }
 
   // No computer trader passes over a poor rival's stall for one that's no better.
-  claim before view.trade(fair, offer, _) {
+  claim before news.trade(fair, offer, _) {
     fair.buyer() == old @human or not poor.shuts_out_poor(fair, offer)
   }
 
@@ -119,7 +122,7 @@ fn Game.play_turn(edit self) {
   }
 
   deal = chosen else {
-    Console.print(view.pass(@fair))
+    Console.print(news.pass(@fair))
     @fair.pass()
     return
   }
@@ -130,7 +133,7 @@ fn Game.play_turn(edit self) {
     rivals.choose_change(@fair, deal.offer, deal.changes, @skill)
   }
 
-  story = view.trade(@fair, deal.offer, change)
+  story = news.trade(@fair, deal.offer, change)
   @fair.trade(deal.offer, change) catch _ { panic("a deal can't be refused") }
-  view.print(story)
+  layout.print(story)
 }

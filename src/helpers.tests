@@ -3,7 +3,7 @@ import arrays
 import random
 import ./coins { Coin, Coins }
 import ./fair { Fair, Night, Offer }
-import ./ledger { Ledger }
+import ./ledger { Ledger, Tender }
 import ./market { Market, Ware }
 import ./setup
 import ./traders { Trader }
@@ -55,4 +55,23 @@ pub fn buy_offer(ware: Ware, payment: [Coin]) -> Offer {
 
 pub fn swap_offer(rival: Trader, payment: [Coin]) -> Offer {
   Offer { aim: :swap(rival), payment: Coins.of(payment) }
+}
+
+// It's Pip's turn, and he has the cursed coin. Only he and Mab have any coins or wares.
+pub fn with_two_stalls() -> Fair {
+  lots: List<(Ware, Size)> = [(:twine, 4), (:eggs, 6), (:figs, 11)]
+  fair_with([[:two, :five], [:two, :two, :three], [], []], :pip, lots)
+}
+
+// Returns the ledger after the cursed coin has been spent with each of these traders in turn.
+pub fn with_curse_handed_to(take ledger: Ledger, owners: [Trader]) -> Ledger {
+  for seller in owners {
+    payment = Coins.of([:cursed])
+    ledger.trade(
+      Tender { buyer: ledger.holder(), seller, terms: :sale(13), payment },
+      Coins.empty(),
+    )
+  }
+
+  ledger
 }

@@ -9,7 +9,10 @@ import ./ledger { Refusal }
 import ./menu { Menu }
 import ./rivals
 import ./traders { Trader }
-import ./view
+import ./view/board
+import ./view/choices
+import ./view/help
+import ./view/layout
 
 pub const seat: Trader = :pip
 
@@ -49,8 +52,8 @@ pub fn choose_deal(fair: Fair, edit kept: Kept) -> Deal? {
     match ask(fair, edit kept, prompt) {
       :offer(offer) => if propose(fair, offer) is some(deal) { return deal }
       :pass => return none
-      :ways(only) => view.print(view.list_of_ways(fair, only))
-      :hint => Console.print(view.hint(rivals.choose_deal(fair, :sharp)))
+      :ways(only) => layout.print(choices.list_of_ways(fair, only))
+      :hint => Console.print(choices.hint(rivals.choose_deal(fair, :sharp)))
       else => Console.print("Nobody is waiting for change.")
     }
   }
@@ -70,7 +73,7 @@ fn propose(fair: Fair, offer: Offer) -> Deal? {
   }
 
   changes = fair.ledger.change_choices(tender) catch Refusal(reason) {
-    Console.print(view.refusal(fair.ledger, tender, reason))
+    Console.print(choices.refusal(fair.ledger, tender, reason))
     return none
   }
 
@@ -91,12 +94,12 @@ pub fn choose_change(fair: Fair, deal: Deal, edit kept: Kept) -> Coins {
 
   // The menu goes by what was kept when the change fell due, whatever is typed at its prompt.
   spec ways = Menu.of(deal, old kept).ways
-  claim before view.change_menu(_, shown) {
+  claim before choices.change_menu(_, shown) {
     shown.offer == deal.offer and shown.ways == ways and shown.kept == old kept
   }
 
   claim if succeeds {
-    view.change_menu.calls.size == if ways.size == 1 { 0 } else { 1 }
+    choices.change_menu.calls.size == if ways.size == 1 { 0 } else { 1 }
   }
 
   claim if succeeds and ways.size > 1 {
@@ -105,8 +108,8 @@ pub fn choose_change(fair: Fair, deal: Deal, edit kept: Kept) -> Coins {
 
   // If the change could either hand over the cursed coin or not, they're offered both.
   claim if is_curse_optional(deal.changes) {
-    view.change_menu called
-      and every view.change_menu(_, shown) returned _ { is_curse_optional(shown.ways) }
+    choices.change_menu called
+      and every choices.change_menu(_, shown) returned _ { is_curse_optional(shown.ways) }
   }
 
   // A hint picks among the ways that are shown.
@@ -123,13 +126,13 @@ pub fn choose_change(fair: Fair, deal: Deal, edit kept: Kept) -> Coins {
 
   menu = Menu.of(deal, kept)
   if menu.ways is [only] { return only }
-  view.print(view.change_menu(fair, menu))
+  layout.print(choices.change_menu(fair, menu))
   loop {
     match ask(fair, edit kept, "Which change? (a number from 1 to {menu.ways.size})") {
       :pick(number) if 1 <= number <= menu.ways.size => return menu.ways[number - 1]
       :hint => {
         best = rivals.choose_change(fair, menu.offer, menu.ways, :sharp)
-        Console.print("Hint: give {view.purse(best)}")
+        Console.print("Hint: give {layout.purse(best)}")
       }
       else => Console.print("A seller must make change when they can.")
     }
@@ -162,12 +165,12 @@ fn ask(fair: Fair, edit kept: Kept, prompt: Str) -> Command {
     match command {
       :keep(list) => {
         kept = list
-        Console.print(view.keeping(kept))
+        Console.print(board.keeping(kept))
       }
-      :show_kept => Console.print(view.keeping(kept))
-      :look => view.print(view.board(fair, seat, kept))
-      :record => Console.print(view.record(fair.ledger, fair.ledger.record.size))
-      :help => view.print(view.rules() + [""] + view.command_list())
+      :show_kept => Console.print(board.keeping(kept))
+      :look => layout.print(board.show(fair, seat, kept))
+      :record => Console.print(board.record(fair.ledger, fair.ledger.record.size))
+      :help => layout.print(help.rules() + [""] + help.command_list())
       :quit => fail Left {}
       :offer(_) | :pass | :pick(_) | :ways(_) | :hint => return command
     }
