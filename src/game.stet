@@ -16,28 +16,28 @@ pub type Game {
   fair: Fair,
   rng: Rng,
   skill: Skill,
-  human: Trader?,  // none if the player only watches
+  player: Trader?,  // none if the player only watches
   kept: Kept = Kept.nothing(),
 }
 
-pub fn Game.new(seed: Int, skill: Skill, human: Trader?) -> Game {
+pub fn Game.new(seed: Int, skill: Skill, player: Trader?) -> Game {
   var rng = random.new(seed)
   fair = setup.open_fair(edit rng)
-  Game { fair, rng, skill, human }
+  Game { fair, rng, skill, player }
 }
 
 pub fn Game.play(edit self) {
-  if @human is not none { layout.print([""] + help.rules()) }
+  if @player is not none { layout.print([""] + help.rules()) }
   while not @fair.is_over { @play_day() }
-  layout.print([""] + news.results(@fair, @human))
+  layout.print([""] + news.results(@fair, @player))
 }
 
 fn Game.play_day(edit self) {
   layout.print(["", news.dawn(@fair)])
   while not @fair.is_dusk() {
     // The board is shown once a day, when it's of most use.
-    if @fair.buyer() == (@human else @fair.order()[0]) {
-      layout.print([""] + board.show(@fair, @human, @kept) + [""])
+    if @fair.buyer() == (@player else @fair.order()[0]) {
+      layout.print([""] + board.show(@fair, @player, @kept) + [""])
     }
 
     @play_turn()
@@ -62,24 +62,26 @@ fn Game.play_turn(edit self) {
   claim if news.trade never called { @fair.ledger == old @fair.ledger }
 
   // The player's own moves are left to them.
-  claim player.choose_deal called == (old @fair.buyer() == old @human)
+  claim player.choose_deal called == (old @fair.buyer() == old @player)
   claim if succeeds {
     after player.choose_deal(_, _) returned some(_) { news.trade called }
   }
 
   claim before news.trade(fair, offer, _) {
-    if fair.buyer() == old @human {
+    if fair.buyer() == old @player {
       last player.choose_deal returned some(deal) and deal.offer == offer
     }
   }
 
   claim before news.trade(_, offer, change) {
-    if offer.seller() == old @human { last player.choose_change returned given and given == change }
+    if offer.seller() == old @player {
+      last player.choose_change returned given and given == change
+    }
   }
 
   // They only make change when they're the seller, and their menu is drawn from every way.
   claim before player.choose_change(fair, deal, _) {
-    fair == old @fair and fair.is_deal(deal) and deal.offer.seller() == old @human
+    fair == old @fair and fair.is_deal(deal) and deal.offer.seller() == old @player
   }
 
   claim before player.choose_change(_, _, kept) { kept == old @kept }
@@ -88,7 +90,7 @@ fn Game.play_turn(edit self) {
 
   // The computer's moves are its own too, and are chosen with the skill that the game was given.
   claim before news.trade(fair, offer, _) {
-    if fair.buyer() != old @human {
+    if fair.buyer() != old @player {
       last rivals.choose_deal(_, skill) returned some(deal)
         and skill == old @skill
         and deal.offer == offer
@@ -96,7 +98,7 @@ fn Game.play_turn(edit self) {
   }
 
   claim before news.trade(_, offer, change) {
-    if offer.seller() != old @human {
+    if offer.seller() != old @player {
       last rivals.choose_change(_, _, _, skill) returned given
         and skill == old @skill
         and given == change
@@ -105,7 +107,7 @@ fn Game.play_turn(edit self) {
 
   // No computer trader passes over a poor rival's stall for one that's no better.
   claim before news.trade(fair, offer, _) {
-    fair.buyer() == old @human or not poor.shuts_out_poor(fair, offer)
+    fair.buyer() == old @player or not poor.shuts_out_poor(fair, offer)
   }
 
   // Just one turn is taken, and a player who leaves has changed nothing.
@@ -115,7 +117,7 @@ fn Game.play_turn(edit self) {
     @fair == old @fair
   }
 
-  chosen = if @fair.buyer() == @human {
+  chosen = if @fair.buyer() == @player {
     player.choose_deal(@fair, edit @kept)
   } else {
     rivals.choose_deal(@fair, @skill)
@@ -127,7 +129,7 @@ fn Game.play_turn(edit self) {
     return
   }
 
-  change = if deal.offer.seller() == @human {
+  change = if deal.offer.seller() == @player {
     player.choose_change(@fair, deal, edit @kept)
   } else {
     rivals.choose_change(@fair, deal.offer, deal.changes, @skill)

@@ -22,7 +22,7 @@ pub fn turn(fair: Fair, input: Str, kept: List<Coin> = []) -> List<Text> {
 }
 
 fn play_one_turn(fair: Fair, kept: Kept) -> u8 {
-  var game = Game { fair, rng: random.new(0), skill: :sharp, human: player.seat, kept }
+  var game = Game { fair, rng: random.new(0), skill: :sharp, player: traders.player, kept }
   game.play_turn() catch _ { return 1 }
   0
 }

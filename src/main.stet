@@ -3,6 +3,7 @@ import io
 import ./game { Game }
 import ./player
 import ./rivals { Skill }
+import ./traders
 
 // The Coin That Comes Back: a shopping game of exact change and one cursed coin.
 data Options {
@@ -18,7 +19,7 @@ fn main() -> u8 {
   seed: Int = options.seed else Random.below(1_000_000)
   Console.print("THE COIN THAT COMES BACK (fair {seed})")
   skill: Skill = if options.easy { :easy } else { :sharp }
-  var game = Game(seed, skill, if options.watch { none } else { player.seat })
+  var game = Game(seed, skill, if options.watch { none } else { traders.player })
   game.play() catch e {
     match e {
       player.Left(_) => Console.print("You slip away from the fair. The coin will wait.")

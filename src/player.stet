@@ -8,13 +8,11 @@ import ./kept { Kept }
 import ./ledger { Refusal }
 import ./menu { Menu }
 import ./rivals
-import ./traders { Trader }
+import ./traders { player }
 import ./view/board
 import ./view/choices
 import ./view/help
 import ./view/layout
-
-pub const seat: Trader = :pip
 
 // The player typed quit, or their input ended.
 pub type Left {}
@@ -168,7 +166,7 @@ fn ask(fair: Fair, edit kept: Kept, prompt: Str) -> Command {
         Console.print(board.keeping(kept))
       }
       :show_kept => Console.print(board.keeping(kept))
-      :look => layout.print(board.show(fair, seat, kept))
+      :look => layout.print(board.show(fair, player, kept))
       :record => Console.print(board.record(fair.ledger, fair.ledger.record.size))
       :help => layout.print(help.rules() + [""] + help.command_list())
       :quit => fail Left {}

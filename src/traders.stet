@@ -8,3 +8,6 @@ pub table Trader | title: Str {
 }
 
 pub const trader_count = 4
+
+// The trader whose moves the player makes, unless they only watch.
+pub const player: Trader = :pip
