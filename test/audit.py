@@ -13,95 +13,30 @@ import signal
 import subprocess
 from collections import Counter
 from copy import deepcopy
-from functools import cache, partial
-from itertools import combinations
+from functools import partial
 
-CURSED = 13
-STALLS = {  # The traders in their seats, each with wares of 2, 3 and 4 points.
-    "Pip": ["twine", "candles", "lantern"],
-    "Mab": ["eggs", "figs", "honey"],
-    "Osric": ["nails", "ink", "kettle"],
-    "Wren": ["ribbon", "dice", "mask"],
-}
-SELLER = {ware: seller for seller, wares in STALLS.items() for ware in wares}
-POINTS = {ware: points for wares in STALLS.values() for points, ware in enumerate(wares, 2)}
-PRICES = {2: range(2, 7), 3: range(5, 10), 4: range(8, 13)}
+from auditing.rules import (
+    CURSED, POINTS, PRICES, SELLER, STALLS, cells, coins, faces, moves, on_menu, plain_purchases,
+    sparing, value, ways_to_make, ways_to_swap,
+)
 
+PLAYED = range(100)
+WATCHED = range(100, 120)
+KEEPING = range(1030, 1090)  # About one fair in 60 shows a shortened menu, and these have several.
 
-def coins(text):
-    return Counter(int(face) for face in re.findall(r"\d+", text))
-
-
-def value(purse):
-    return sum(purse.elements())
-
-
-def handfuls(purse):
-    return subsets(tuple(sorted(purse.elements())))
-
-
-@cache
-def subsets(held):
-    return {part for size in range(len(held) + 1) for part in combinations(held, size)}
-
-
-def ways_to_make(purse, amount):
-    return {handful for handful in handfuls(purse) if sum(handful) == amount}
-
-
-def faces(handful):
-    return " ".join("13*" if coin == CURSED else str(coin) for coin in sorted(handful))
-
-
-def cells(row):
-    return re.split(r"  +", row.strip())
-
-
-def offers(buyer, purses, prices):
-    """Yields each ware and payment that the buyer can afford, with the ways to change it."""
-    payments = sorted(handfuls(purses[buyer]))
-    for ware, price in prices.items():
-        if SELLER[ware] != buyer:
-            changes = handfuls(purses[SELLER[ware]])
-            for payment in payments:
-                if (owed := sum(payment) - price) >= 0:
-                    yield ware, payment, {change for change in changes if sum(change) == owed}
-
-
-def plain_purchases(buyer, purses, prices):
-    return [
-        (ware, payment) for ware, payment, changes in offers(buyer, purses, prices)
-        if changes and not any(CURSED in handful for handful in [payment, *changes])
-    ]
-
-
-def ways_to_swap(purse, payment):
-    return {way for way in ways_to_make(purse, sum(payment)) if not set(way) & set(payment)}
-
-
-def swaps(trader, purses):
-    """Yields each rival and handful that the trader could offer, with the ways to match it."""
-    for rival in STALLS:
-        if rival != trader:
-            for payment in sorted(handfuls(purses[trader]) - {()}):
-                yield rival, payment, ways_to_swap(purses[rival], payment)
-
-
-def sparing(group, kept):
-    return {way for way in group if not kept & set(way)} or group
-
-
-def on_menu(ways, kept):
-    cursed = {way for way in ways if CURSED in way}
-    return sparing(cursed, kept) | sparing(ways - cursed, kept)
-
-
-def moves(trader, purses, prices):
-    """Yields each offer and swap as its command, other trader, points, payment and changes."""
-    for ware, payment, changes in offers(trader, purses, prices):
-        yield f"buy {ware}", SELLER[ware], POINTS[ware], payment, changes
-    for rival, payment, changes in swaps(trader, purses):
-        yield f"swap {rival.lower()}", rival, 0, payment, changes
+# Each of these has to come up in some fair, or the checks on it would pass without being tried.
+EVENTS = [
+    *["bought", "refused", "forced", "dragged", "way of more than 5 coins"],
+    *["swap refused", "forced_by_swap", "dragged_by_swap"],
+    *["chose change", "chose coins to swap", "keep at the menu"],
+    *["menu cut", "menu of only kept coins", "menu of both groups"],
+    *["spared the menu", "had to give a kept coin", "poor stall had nothing as good"],
+    *[
+        f"{name} {event}"
+        for name in STALLS
+        for event in ["first owner", "swaps", "passes", "can't buy or swap"]
+    ],
+]
 
 
 class Audit:
@@ -478,7 +413,7 @@ class Audit:
             return self.choose_change(int(found[1]))
 
 
-def play(seed, is_watching, is_keeping, seen):
+def play(seed, seen, is_watching=False, is_keeping=False):
     audit = Audit(seed, is_watching, is_keeping, seen)
     command = [os.environ["PROGRAM"], "--seed", str(seed)]
     command += ["--easy"] * (seed % 2) + ["--watch"] * is_watching
@@ -499,21 +434,22 @@ def seconds_used():
     return usage.ru_utime + usage.ru_stime
 
 
-signal.alarm(300)  # A prompt that was never flushed would leave both sides waiting.
-seen = Counter()
-keeping = range(1030, 1090)  # About one fair in 60 shows a shortened menu, and these have several.
-for seed in [*range(120), *keeping]:
-    is_watching, is_keeping, start = 100 <= seed < 120, seed in keeping, seconds_used()
-    play(seed, is_watching, is_keeping, seen)
-    assert not is_watching or seconds_used() - start < 1, f"fair {seed} is slow to watch"
-print(dict(seen))
-assert seen["finished"] == 180
-assert all(seen[event] for event in ["bought", "refused", "forced", "dragged", "chose change"])
-assert all(seen[event] for event in ["swap refused", "forced_by_swap", "dragged_by_swap"])
-assert seen["way of more than 5 coins"] and seen["chose coins to swap"]
-assert all(seen[event] for event in ["menu cut", "spared the menu", "keep at the menu"])
-assert seen["menu of only kept coins"] and seen["had to give a kept coin"]
-assert seen["menu of both groups"] and seen["poor stall had nothing as good"]
-for name in STALLS:
-    for event in ["first owner", "swaps", "passes", "can't buy or swap"]:
-        assert seen[f"{name} {event}"]
+def main():
+    signal.alarm(300)  # A prompt that was never flushed would leave both sides waiting.
+    seen = Counter()
+    for seed in PLAYED:
+        play(seed, seen)
+    for seed in WATCHED:
+        start = seconds_used()
+        play(seed, seen, is_watching=True)
+        assert seconds_used() - start < 1, f"fair {seed} is slow to watch"
+    for seed in KEEPING:
+        play(seed, seen, is_keeping=True)
+    print(dict(seen))
+    assert seen["finished"] == len(PLAYED) + len(WATCHED) + len(KEEPING)
+    for event in EVENTS:
+        assert seen[event], f"no fair had this: {event}"
+
+
+if __name__ == "__main__":
+    main()
