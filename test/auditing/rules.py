@@ -28,8 +28,12 @@ def value(purse):
     return sum(purse.elements())
 
 
+def as_handful(purse):
+    return tuple(sorted(purse.elements()))
+
+
 def handfuls(purse):
-    return subsets(tuple(sorted(purse.elements())))
+    return subsets(as_handful(purse))
 
 
 @cache
@@ -43,10 +47,6 @@ def ways_to_make(purse, amount):
 
 def faces(handful):
     return " ".join("13*" if coin == CURSED else str(coin) for coin in sorted(handful))
-
-
-def cells(row):
-    return re.split(r"  +", row.strip())
 
 
 def offers(buyer, purses, prices):
