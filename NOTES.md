@@ -23,6 +23,7 @@
 ## Other rules that a player would notice
 ### The fair
 - A seed fixes the opening purses and the prices.
+- Each trader has the last turn before one of the coin's returns.
 - A delivery replaces what was left on a stall.
 - A payment can't be handed back as change, so in fair 1 `buy figs 7 3` is refused though the figs
   cost 7.
@@ -43,6 +44,7 @@
   list, smallest first. The board shows that line under the record, unless the list is empty.
 - A `keep` is refused for a word that's no coin, as `none` is beside others, and only then for the
   cursed coin. The old list stands.
+- The ways that are left on a menu keep their order, and name their kept coins smallest first.
 - A way counts as handing over a kept coin even if the payment brings in another of that value.
 - A way that's given unasked has no menu, so nothing says that it gave up a kept coin.
 
