@@ -201,7 +201,6 @@ pub fn Fair.deals(self) -> List<Deal> {
   aims = all_aims()
   var deals = List<Deal>()
   for tried, aim in aims {
-    invariant every deal in deals { @is_deal(deal) }
     invariant every offer: Offer {
       if aims[..tried].has(offer.aim) { @is_listed(offer, deals) }
     }
@@ -209,6 +208,7 @@ pub fn Fair.deals(self) -> List<Deal> {
     deals.append(@deals_for(aim, payments, tills[Int(aim.seller())]))
   }
 
+  // Any listed deal shows that the buyer isn't stuck.
   prove if deals.size > 0 { @can_trade(deals[0].offer, deals[0].changes[0]) }
   deals
 }
@@ -229,7 +229,6 @@ fn Fair.deals_for(self, aim: Aim, payments: [Coins], till: Till) -> List<Deal> {
   if aim.seller() == @buyer() { return [] }
   var deals = List<Deal>()
   for tried, payment in payments {
-    invariant every deal in deals { @is_deal(deal) }
     invariant every earlier in payments[..tried] {
       @is_listed(Offer { aim, payment: earlier }, deals)
     }

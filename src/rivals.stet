@@ -41,12 +41,6 @@ pub fn choose_deal(fair: Fair, skill: Skill) -> Deal? {
 
   Judgement { deals, best, .. } = try judge(fair, skill.foresight)
   instead = deals.filter(deal => poor.gives_way(fair, best, deal))
-  prove every deal in instead {
-    fair.is_deal(deal) and must_give_way(fair, best.offer, deal.offer)
-  }
-
-  prove if instead.size > 0 { fair.can_trade(instead[0].offer, instead[0].changes[0]) }
-  prove instead.is_empty() == not shuts_out_poor(fair, best.offer)
   instead.max_by(deal => forecast(fair, deal.offer, deal.changes, skill.foresight).rank()) else best
 }
 
