@@ -1,5 +1,4 @@
 // Helpers for tests that set up a fair by hand.
-import arrays
 import random
 import ./coins { Coin, Coins }
 import ./fair { Fair, Night, Offer }
@@ -11,7 +10,8 @@ import ./traders { Trader }
 // Returns a fair at Pip's turn on the first day. The purses are Pip's, Mab's, Osric's and Wren's,
 // and `cursed` has the cursed coin as well.
 pub fn fair_with(purses: [List<Coin>; 4], cursed: Trader, lots: [(Ware, Size)]) -> Fair {
-  Fair.new(Ledger.new(arrays.map(purses, purse => Coins.of(purse)), cursed), Market.of(lots))
+  held = [Coins.of(purses[0]), Coins.of(purses[1]), Coins.of(purses[2]), Coins.of(purses[3])]
+  Fair.new(Ledger.new(held, cursed), Market.of(lots))
 }
 
 // Returns the fair with this number, as it opens.
@@ -26,8 +26,8 @@ pub type SmallPurse = List<Coin> where it.size <= 4
 
 // Returns a fair with full stalls and generated purses, from which any cursed coins are left out.
 pub fn generated_fair(purses: [LargePurse; 4], cursed: Trader, edit rng: random.Rng) -> Fair {
-  ordinary = arrays.map(purses, purse => purse.filter(coin => coin != :cursed))
-  var fair = fair_with(ordinary, cursed, [])
+  ordinary = purses.map(purse => purse.filter(coin => coin != :cursed))
+  var fair = fair_with([ordinary[0], ordinary[1], ordinary[2], ordinary[3]], cursed, [])
   fair.restock(Market.deliver(edit rng))
   fair
 }
